@@ -1,0 +1,62 @@
+// The whole piece of work: which motifs were placed in what order, and the five threads that did
+// it.
+import ./motifs { Dye, Motif }
+import ./plots { Plot }
+import ./threads { Placement, Strand, Thread }
+
+pub type Refusal = outside_hoop | taken | too_little_thread(dye: Dye)
+
+pub type Sampler { pub readonly placements: List<Placement>, threads: List<Thread> }
+  claim @threads.size == Dye.all.size
+  // Each color is one thread, which goes through just its own motifs in the order they were placed.
+  claim every dye: Dye {
+    @threads[Int(dye)].stops == @placements.filter(placed => placed.motif.dye == dye)
+  }
+  // No motif is stitched over another, or where the hoop can't hold it.
+  claim every later in 0..@placements.size {
+    every earlier in 0..later { @placements[earlier].plot != @placements[later].plot }
+  }
+  claim every placed in @placements { placed.plot.is_in_hoop() }
+
+pub fn Sampler.new() -> Sampler {
+  Sampler { placements: [], threads: List.filled(Dye.all.size, Thread()) }
+}
+
+// Stitches these in order on a fresh cloth.
+pub fn Sampler.of(placements: [Placement]) -> Sampler {
+  claim if succeeds { result.placements == placements }
+
+  var sampler = Sampler()
+  for next in placements { sampler.stitch(next) }
+
+  sampler
+}
+
+pub fn Sampler.thread(self, dye: Dye) -> read Thread { @threads[Int(dye)] }
+
+pub fn Sampler.strands(self) -> List<Strand> { @threads.flat_map(thread => thread.strands()) }
+
+pub fn Sampler.motif_at(self, plot: Plot) -> Motif? {
+  @placements.first_where(placed => placed.plot == plot)?.motif
+}
+
+// Why this can't be stitched next, or none if it can.
+pub fn Sampler.refusal_of(self, next: Placement) -> Refusal? {
+  thread = @thread(next.motif.dye)
+  if not next.plot.is_in_hoop() { return :outside_hoop }
+  if @placements.any(placed => placed.plot == next.plot) { return :taken }
+  if thread.cost_of(next) > thread.left_mm { return :too_little_thread(next.motif.dye) }
+  none
+}
+
+pub fn Sampler.stitch(edit self, next: Placement) {
+  spec is_free =
+    next.plot.is_in_hoop() and (old @placements).all(placed => placed.plot != next.plot)
+  spec needed_mm = threads.length_through(old @thread(next.motif.dye).stops + [next])
+  claim succeeds == (is_free and needed_mm <= threads.skein_mm)
+  claim if fails { identical(self, old self) } else { @placements == old @placements + [next] }
+
+  if @refusal_of(next) is some(refusal) { fail refusal }
+  @threads[Int(next.motif.dye)].stitch(next)
+  @placements.push(next)
+}
