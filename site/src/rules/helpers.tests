@@ -1,3 +1,4 @@
+import random
 import ./motifs { Motif }
 import ./plots { Plot }
 import ./sampler { Sampler }
@@ -23,4 +24,16 @@ pub fn planned(plan: Str) -> List<Placement> {
 
 pub fn stitched(plan: Str) -> Sampler {
   Sampler.of(planned(plan)) catch _ { panic("the plan breaks a rule") }
+}
+
+// A village of up to `tries` motifs, each of which is stitched wherever the dice say, if it fits.
+pub fn scattered(seed: u64, tries: Int) -> Sampler {
+  var dice = random.new(seed), sampler = Sampler()
+  for _ in 0..tries {
+    motif = Motif.all[dice.below(Motif.all.size)]
+    next = Placement { motif, plot: plots.all[dice.below(plots.all.size)] }
+    sampler.stitch(next) catch _ { continue }
+  }
+
+  sampler
 }

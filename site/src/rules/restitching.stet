@@ -1,0 +1,77 @@
+// Changes to work that's already stitched. Each one stitches a fresh cloth, so the threads are laid
+// and paid for by the same rules as the first time.
+import random
+import ./motifs { Dye }
+import ./plots { Plot }
+import ./sampler { Sampler }
+
+const swaps_per_motif = 4
+
+// Takes a motif out. Its thread then runs straight from the motif before it to the one after.
+pub fn without(sampler: Sampler, plot: Plot) -> Sampler {
+  claim result.placements == sampler.placements.filter(placed => placed.plot != plot)
+
+  Sampler.of(sampler.placements.filter(placed => placed.plot != plot)) catch _ {
+    panic("a straight carry is never longer than a detour")
+  }
+}
+
+// Gives one motif another turn in the order. It fails if a skein is too short for the new route.
+pub fn moved(sampler: Sampler, from: Size, to: Size) -> Sampler {
+  require from < sampler.placements.size and to < sampler.placements.size
+  claim if succeeds { is_permutation(result.placements, sampler.placements) }
+  claim if succeeds { result.placements[to] == sampler.placements[from] }
+
+  var order = sampler.placements
+  placed = order.remove(from)
+  order.insert(to, placed)
+  Sampler.of(order)
+}
+
+// Swaps motifs' turns at random, and skips any swap that the skeins can't afford.
+pub fn shuffled(sampler: Sampler, seed: u64) -> Sampler {
+  claim is_permutation(result.placements, sampler.placements)
+
+  count = sampler.placements.size
+  var dice = random.new(seed), latest = sampler
+  for _ in 0..count * swaps_per_motif {
+    var order = copy latest.placements
+    order.swap(dice.below(count), dice.below(count))
+    latest = Sampler.of(order) catch _ { continue }
+  }
+
+  latest
+}
+
+// Stitches one color at a time, and turns stretches of the order round for as long as that saves
+// thread. It finds a short route, though not always the shortest.
+pub fn tidied(sampler: Sampler) -> Sampler {
+  claim is_permutation(result.placements, sampler.placements)
+  claim used_mm(result) <= used_mm(sampler)
+
+  var best = sampler
+  while shortened(best) is some(shorter) { best = shorter }
+
+  best
+}
+
+fn shortened(sampler: Sampler) -> Sampler? {
+  claim if result is some(shorter) {
+    is_permutation(shorter.placements, sampler.placements) and used_mm(shorter) < used_mm(sampler)
+  }
+
+  by_color = sampler.placements.sorted_by(placed => Int(placed.motif.dye))
+  for last in 0..by_color.size {
+    for first in 0..last {
+      if by_color[first].motif.dye != by_color[last].motif.dye { continue }
+      var order = copy by_color
+      order[first..last + 1].reverse()
+      tried = Sampler.of(order) catch _ { continue }
+      if used_mm(tried) < used_mm(sampler) { return tried }
+    }
+  }
+
+  none
+}
+
+pub fn used_mm(sampler: Sampler) -> Int { Dye.all.sum(dye => sampler.thread(dye).used_mm) }

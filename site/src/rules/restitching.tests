@@ -1,0 +1,40 @@
+import ./helpers { planned, plot, scattered, stitched }
+
+test "unpicking gives the thread back, and joins up what's left" {
+  sampler = without(stitched("cottage C3 F7 F3"), plot("F7"))
+  expect sampler.placements == planned("cottage C3 F3")
+  expect sampler.thread(:red).left_mm == 1200 - 60 - 60 - 60
+}
+
+test "any motif can be unpicked, however little thread is left" (seed: u64, tries: u8) {
+  sampler = scattered(seed, tries)
+  for placed in sampler.placements {
+    expect used_mm(without(sampler, placed.plot)) <= used_mm(sampler) - placed.motif.thread_mm
+  }
+}
+
+test "a motif can be moved to an earlier or a later turn" {
+  sampler = stitched("cottage C3 D3 E3 F3")
+  expect moved(sampler, 0, 2).placements == planned("cottage D3 E3 C3 F3")
+  expect moved(sampler, 3, 1).placements == planned("cottage C3 F3 D3 E3")
+}
+
+test "an order that needs more thread than there is, is refused" {
+  sampler = stitched("chapel A3 B3 C3 D3 E3 F3 G3 H3 H4 G4 F4 D4")
+  expect moved(sampler, 0, 7) fails :too_little_thread(:red)
+}
+
+test "shuffling changes the back and leaves the front" {
+  sampler = scattered(1, 40)
+  mixed = shuffled(sampler, 2)
+  expect mixed.strands() != sampler.strands()
+  expect plots.all.all(it => mixed.motif_at(it) == sampler.motif_at(it))
+}
+
+test "tidying takes the zigzag out of a row" {
+  expect used_mm(tidied(stitched("hedge A4 H4 pond D6 hedge B4 G4 C4"))) == 5 * 30 + 140 + 60
+}
+
+test "a bare cloth can be shuffled and tidied" {
+  expect tidied(shuffled(Sampler(), 1)) == Sampler()
+}
