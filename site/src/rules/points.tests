@@ -1,0 +1,37 @@
+import ./helpers { plot }
+
+fn at(name: Str) -> Point { Point.of(plot(name)) }
+
+fn outline(names: Str) -> List<Point> { names.words().list().map(name => at(name)) }
+
+fn crossing_of(names: Str) -> Point? {
+  ends = names.words().list().map(name => plot(name))
+  crossing(ends[0], ends[1], ends[2], ends[3])
+}
+
+test "runs that cross at one place give the same point" {
+  expect crossing_of("C3 D4 D3 C4") == Point { x: 5, y: 5, scale: 2 }
+  expect crossing_of("B3 E4 B2 F6") == crossing_of("C3 D4 D3 C4")
+  expect crossing_of("C3 E5 E3 C5") == at("D4")
+}
+
+test "runs that touch, overlap or fall short don't cross" {
+  expect crossing_of(each("C3 E3 D3 D5", "C3 E3 D3 F3", "C3 E3 D4 D6", "C3 E3 E3 E5")) is none
+}
+
+test "a crossing is on both runs" (a: Plot, b: Plot, c: Plot, d: Plot) {
+  point = crossing(a, b, c, d) else return
+  expect point.is_between(Point.of(a), Point.of(b)) and point.is_between(Point.of(c), Point.of(d))
+}
+
+test "the inside of a notched outline leaves out the notch and the outline" {
+  corners = outline("B2 D4 F2 F5 B5")
+  inside = plots.all.filter(it => Point.of(it).is_inside(corners))
+  expect inside.map(it => it.name()) == ["C4", "E4"]
+}
+
+test "an outline has an area and a number of sides" {
+  expect signed_area(outline("C3 D3 E3 E6")) == 1200 * 1_000_000
+  expect signed_area(outline("E6 E3 C3")) == -1200 * 1_000_000
+  expect count_bends(outline("C3 D3 E3 E6")) == 3
+}
