@@ -1,0 +1,74 @@
+// The spaces that strands enclose behind the cloth.
+import ./motifs { Dye }
+import ./points { Point }
+import ./roads { passes_through }
+import ./sampler { Sampler }
+import ./threads { Strand }
+
+pub data Space {
+  corners: List<Point>,
+  // The colors that run along each side.
+  walls: List<List<Dye>>,
+  // In square micrometers.
+  area: Int,
+}
+
+pub data Survey {
+  empty: List<Space>,
+  // The outlines of the spaces that have a knot or a loose end in them.
+  cluttered: List<List<Point>>,
+}
+
+// A strand runs from each corner to the next, and from the last back to the first.
+pub spec fn is_enclosed(corners: [Point], strands: [Strand]) -> Bool {
+  every i in 0..corners.size {
+    any strand in strands {
+      passes_through(strand, corners[i]) and passes_through(strand, corners[(i + 1) % corners.size])
+    }
+  }
+}
+
+pub spec fn has_no_knot(corners: [Point], sampler: Sampler) -> Bool {
+  every placed in sampler.placements { not Point.of(placed.plot).is_inside(corners) }
+}
+
+pub fn survey(sampler: Sampler) -> Survey {
+  claim every space in result.empty {
+    is_enclosed(space.corners, sampler.strands()) and has_no_knot(space.corners, sampler)
+  }
+
+  strands = sampler.strands()
+  outlines = roads.outlines(strands)
+  clear = outlines.filter(corners => not is_cluttered(corners, sampler))
+  Survey {
+    empty: clear.map(corners => enclose(corners, strands)),
+    cluttered: outlines.filter(corners => not clear.has(corners)),
+  }
+}
+
+fn is_cluttered(corners: [Point], sampler: Sampler) -> Bool {
+  // An outline that goes round something which hangs in from a wall comes back to the same corner.
+  has_loose_end = Set.of(corners).size < corners.size
+  has_loose_end or sampler.placements.any(placed => Point.of(placed.plot).is_inside(corners))
+}
+
+fn enclose(corners: [Point], strands: [Strand]) -> Space {
+  claim result.corners == corners and is_enclosed(corners, strands)
+
+  walls = points.sides(corners).map(((from, to)) => dyes_along(from, to, strands))
+  if walls.any(dyes => dyes.is_empty()) { panic("an outline has left the strands") }
+  Space { corners, walls, area: points.signed_area(corners) }
+}
+
+fn dyes_along(from: Point, to: Point, strands: [Strand]) -> List<Dye> {
+  strands.filter(it => passes_through(it, from) and passes_through(it, to)).map(it => it.dye)
+}
+
+pub fn Space.dyes(self) -> List<Dye> { Dye.all.filter(dye => @walls.any(wall => wall.has(dye))) }
+
+// A color that runs the whole way round, if there is one.
+pub fn Space.ringing_dye(self) -> Dye? {
+  Dye.all.first_where(dye => @walls.all(wall => wall.has(dye)))
+}
+
+pub fn Space.side_count(self) -> Int { points.count_bends(@corners) }

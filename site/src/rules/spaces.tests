@@ -1,0 +1,48 @@
+import ./helpers { stitched }
+
+// The empty spaces' areas in square millimeters, smallest first, and how many others are cluttered.
+fn surveyed(plan: Str) -> (List<Int>, Int) {
+  found = survey(stitched(plan))
+  (found.empty.map(space => space.area / 1_000_000).sorted(), found.cluttered.size)
+}
+
+test "a thread that never meets itself encloses nothing" {
+  expect surveyed(each("", "cottage C3", "cottage C3 E3 E5 C5", "hedge B4 F4 D4")) == ([], 0)
+}
+
+test "a thread that crosses itself encloses a space" {
+  expect surveyed("cottage C3 E5 C5 E3") == ([400], 0)
+  space = survey(stitched("cottage C3 E5 C5 E3")).empty[0]
+  expect space.ringing_dye() == :red and space.dyes() == [:red] and space.side_count() == 3
+}
+
+test "strands of different colors enclose a space, even if they only touch" {
+  plan = "hedge B3 F3 pond C3 D5 E3"
+  expect surveyed(plan) == ([800], 0)
+  space = survey(stitched(plan)).empty[0]
+  expect space.ringing_dye() is none and space.dyes() == [:blue, :green]
+}
+
+test "a strand through a space makes two of it" {
+  expect surveyed("hedge B3 F3 pond C3 D5 E3 lane B4 F4") == ([200, 600], 0)
+}
+
+test "a space isn't empty with a knot, a loose end or a whole strand in it" {
+  room = "hedge A3 H3 pond B3 B6 G6 G3"
+  expect surveyed(room) == ([6000], 0)
+  expect surveyed("{room} {each("lane D4", "lane D1 D4", "lane D4 E5")}") == ([], 1)
+}
+
+test "a knot in a wall leaves the space empty" {
+  expect surveyed("hedge A3 H3 pond B3 B6 G6 G3 lane D6") == ([6000], 0)
+}
+
+test "of one space inside another, only the inner one is empty" {
+  expect surveyed("hedge A3 H3 pond B3 B6 G6 G3 lane D4 E5 D5 E4") == ([100], 1)
+}
+
+test "three strands that cross at one place make one tangle and no space" {
+  plan = "hedge C3 D4 pond D3 C4 lane B3 E4"
+  expect surveyed(plan) == ([], 0)
+  expect roads.tangles(stitched(plan).strands()).size == 1
+}
