@@ -1,0 +1,35 @@
+// Which kind of moth lives in a space. This never affects which spaces are chosen.
+import ./motifs { Dye }
+import ./spaces { Space }
+
+const square_cm = 100_000_000
+
+pub table Species | label: Str     | haunt: Str {
+  muslin          | "Muslin"       | "Any ordinary space"
+  emperor         | "Emperor"      | "A hall of 40 cm² or more"
+  pygmy           | "Pygmy"        | "A nook of 1 cm² or less"
+  lace_border     | "Lace Border"  | "Six sides or more"
+  garden_tiger    | "Garden Tiger" | "Walls of four colors or more"
+  cinnabar        | "Cinnabar"     | "Red all the way round"
+  china_mark      | "China-mark"   | "Blue all the way round"
+  emerald         | "Emerald"      | "Green all the way round"
+  brimstone       | "Brimstone"    | "Gold all the way round"
+  oak_eggar       | "Oak Eggar"    | "Brown all the way round"
+}
+
+// If a space suits several kinds, it gets the one that comes last in the table.
+pub fn Species.living_in(space: Space) -> Species {
+  if space.ringing_dye() is some(dye) { return fond_of(dye) }
+  if space.dyes().size >= 4 { return :garden_tiger }
+  if space.side_count() >= 6 { return :lace_border }
+  if space.area <= square_cm { return :pygmy }
+  if space.area >= 40 * square_cm { :emperor } else { :muslin }
+}
+
+table fond_of(dye: Dye) -> Species {
+  :red   => :cinnabar
+  :blue  => :china_mark
+  :green => :emerald
+  :gold  => :brimstone
+  :brown => :oak_eggar
+}
