@@ -42,6 +42,8 @@ pub fn Plot.step(self, across: Int, down: Int) -> Plot? { Plot.at(@column + acro
 // A name such as "C4".
 pub fn Plot.name(self) -> Text { "{Char(column_letters[@column])}{@row + 1}" }
 
+pub fn Plot.named(name: Str) -> Plot? { all.first_where(plot => plot.name() == name) }
+
 // The thread that runs straight between the middles of two plots, rounded up to a millimeter.
 pub fn carry_mm(from: Plot, to: Plot) -> Int {
   claim 0 <= result <= 200
