@@ -1,0 +1,9 @@
+.embroidery { fill: none; stroke-linecap: round; stroke-width: 3.7; }
+
+.shade-pale { --floss: var(--pale); }
+.shade-middling { --floss: var(--middling); }
+.shade-dark { --floss: var(--dark); }
+
+.shadow { stroke: #3b241030; stroke-width: 5; translate: 0.4px 1.6px; }
+.under { stroke: color-mix(in oklab, var(--floss), black 10%); }
+.over { stroke: color-mix(in oklab, var(--floss), white 5%); }

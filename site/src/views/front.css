@@ -1,0 +1,11 @@
+/* A free plot is marked in washable pen. */
+.mark { stroke: #7f9cc0; stroke-width: 2; stroke-linecap: round; opacity: 0.6; }
+
+@media (prefers-reduced-motion: no-preference) {
+  .motif { animation: stitch-rows 0.45s steps(11); }
+}
+
+@keyframes stitch-rows {
+  from { clip-path: inset(100% -5% -5%); }
+  to { clip-path: inset(-5%); }
+}
