@@ -35,3 +35,6 @@
 .dye-green { --dark: #27502a; --middling: #54903f; --pale: #a9cf6c; }
 .dye-gold { --dark: #9c6a0c; --middling: #dfa216; --pale: #f6d661; }
 .dye-brown { --dark: #4a2f1d; --middling: #976b45; --pale: #d5b78f; }
+
+/* What moves is drawn on a layer of its own, so that the thousands of crosses aren't repainted. */
+.overlay { position: absolute; inset: 0; width: 100%; height: 100%; pointer-events: none; will-change: transform; }

@@ -17,3 +17,14 @@ h1 { margin: 0; font-size: 2.1rem; font-style: italic; font-weight: 500; line-he
 header p { margin: 0.5rem 0 0; color: var(--muted-foreground); }
 
 .stage { grid-area: stage; min-width: 0; }
+.skeins { grid-area: workbox; min-width: 0; }
+.hoop { position: relative; margin-top: 3%; }
+
+.remark {
+  display: grid;
+  place-items: center;
+  min-height: 3rem;
+  margin: 0.25rem 0;
+  font: italic 1.08rem / 1.3 var(--font-heading);
+  text-align: center;
+}

@@ -1,15 +1,56 @@
-// The work in the hoop.
+// The work in the hoop, which is saved in the browser, and the steps that led to it.
+import storage
+import extra/undo
 import ./rules/plans
 import ./rules/sampler { Sampler }
 
-pub var sampler = example()
-
 // A first visit finds a village already begun, so that there's something to turn over.
-fn example() -> Sampler {
-  plan = """
-    cottage B3 pond C7 lane D3 hedge G6 chapel D2 wheat G3 cottage E5 tree B2 well E3 lane B4
-    pond B6 windmill F2 hedge F7 beehive B5 cottage C3 lane D5 tree E1 wheat F3 pond C6 lane C4 D4
-    hedge F6 pond B7
-    """
-  plans.follow(plan) else panic("the example breaks a rule")
+const example = """
+  cottage B3 pond C7 lane D3 hedge G6 chapel D2 wheat G3 cottage E5 tree B2 well E3 lane B4
+  pond B6 windmill F2 hedge F7 beehive B5 cottage C3 lane D5 tree E1 wheat F3 pond C6 lane C4 D4
+  hedge F6 pond B7
+  """
+
+var history = undo.History<Text>.new()
+
+// Undo mustn't erase what another tab has stitched since.
+live saved = storage.slot(
+  "village",
+  Text(example),
+  from_text: checked_plan,
+  to_text: plain_plan,
+  on.outside_change: @history.clear(),
+)
+
+pub live sampler = plans.follow(@saved.value) else panic("a plan is checked when it's loaded")
+pub live can_undo = @history.can_undo()
+pub live can_redo = @history.can_redo()
+
+fn checked_plan(text: Str) -> Text? { plans.follow(text).map(it => plans.write(it)) }
+
+fn plain_plan(plan: Text) -> Text { plan }
+
+// A change starts from this, since a tab that was asleep may have missed another tab's work.
+pub fn latest() -> Sampler {
+  @saved.read_again()
+  @sampler
+}
+
+// Puts this in the hoop, as one step that can be undone.
+pub fn mount(next: Sampler) {
+  if next == latest() { return }
+  @history.record(@saved.value)
+  @saved.set(plans.write(next))
+}
+
+pub fn step_back() {
+  @saved.read_again()
+  var plan = copy @saved.value
+  if @history.undo(edit plan) { @saved.set(plan) }
+}
+
+pub fn step_forward() {
+  @saved.read_again()
+  var plan = copy @saved.value
+  if @history.redo(edit plan) { @saved.set(plan) }
 }

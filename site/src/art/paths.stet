@@ -26,6 +26,9 @@ pub fn Spot.coordinates(self) -> Text { "{@x.to_fixed(0)},{@y.to_fixed(0)}" }
 
 pub fn Spot.translation(self) -> Text { "translate({@coordinates()})" }
 
+// The `points` of a polyline or a polygon.
+pub fn through(spots: [Spot]) -> Text { spots.map(it => it.coordinates()).join(" ") }
+
 // The first half of each cross, which is drawn around the middle of its motif.
 pub fn under_legs(stitches: [Cross]) -> Text { at_each(stitches, "m-3.2 3.2l6.4-6.4") }
 

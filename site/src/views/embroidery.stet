@@ -17,3 +17,10 @@ pub view Embroidery(motif: Motif, joins: Joins) {
     }
   </g>
 }
+
+// A motif on a scrap of cloth, to go beside its name. Those that run on are shown running sideways.
+pub view Swatch(motif: Motif) {
+  <svg class="swatch" viewBox="-64 -64 128 128" aria-hidden="true">
+    <Embroidery motif={motif} joins={if motif is :hedge | :lane { [(-1, 0), (1, 0)] } else { [] }}/>
+  </svg>
+}

@@ -1,10 +1,13 @@
 // The front of the cloth, with its tidy village.
 import ../art/crosses { joins_of }
 import ../art/paths { Spot }
+import ../needle
 import ../rules/plots
 import ../rules/sampler { Sampler }
+import ../rules/threads { Placement }
 import ./embroidery { Embroidery }
 import ./frame { Frame }
+import ./plot_buttons { PlotButtons }
 
 pub view Front(sampler: Sampler) {
   <Frame side="front" label="A village of {sampler.placements.size.with_noun("motif")}">
@@ -23,4 +26,23 @@ pub view Front(sampler: Sampler) {
       </g>
     }
   </Frame>
+  <svg class="overlay" viewBox={paths.view_box} aria-hidden="true">
+    if needle.preview is some(next) { <Preview sampler={sampler} next={next}/> }
+  </svg>
+  <PlotButtons/>
+}
+
+// The motif that's about to be stitched, and the way that its thread would come.
+view Preview(sampler: Sampler, next: Placement) {
+  to = Spot.in_plot(next.plot)
+
+  <g class="preview" transform={to.translation()}>
+    <Embroidery motif={next.motif} joins={joins_of(sampler, next)}/>
+  </g>
+  if sampler.thread(next.motif.dye).stops.last() is some(last) {
+    <polyline
+      class="carry dye-{next.motif.dye.name}"
+      points={paths.through([Spot.in_plot(last.plot), to])}
+    />
+  }
 }

@@ -1,0 +1,46 @@
+// A button lies over each plot. Tab stops at just one of them, and the arrow keys reach the rest.
+import ../cloth
+import ../needle
+import ../rules/plots { Plot }
+
+table step_for(key: Str) -> (Int, Int)? {
+  "ArrowLeft"  => (-1, 0)
+  "ArrowRight" => (1, 0)
+  "ArrowUp"    => (0, -1)
+  "ArrowDown"  => (0, 1)
+  else         => none
+}
+
+fn move_focus(from: Plot, event: KeyEvent) {
+  (across, down) = step_for(event.key) else return
+  event.prevent_default()
+  if from.step(across, down) is some(to) { Window.focus("plot-{to.name()}") }
+}
+
+pub view PlotButtons() {
+  var tab_stop = Plot { column: 4, row: 3 }
+
+  <div class="plots" class.unpicking={needle.tool == :unpick} role="group" aria-label="Plots">
+    for plot in plots.all key plot.name() {
+      motif = cloth.sampler.motif_at(plot)
+      <button
+        id="plot-{plot.name()}"
+        class="plain"
+        class.taken={motif is not none}
+        style.grid-column={plot.column + 1}
+        style.grid-row={plot.row + 1}
+        aria-label="{plot.name()}, {motif?.name else "bare"}"
+        tabindex={if plot == @tab_stop { 0 } else { -1 }}
+        on.click={needle.use_on(plot)}
+        on.pointerenter={needle.point_at(plot)}
+        on.pointerleave={needle.leave(plot)}
+        on.focus={
+          @tab_stop = plot
+          needle.point_at(plot)
+        }
+        on.blur={needle.leave(plot)}
+        on.keydown={move_focus(plot, event)}
+      ></button>
+    }
+  </div>
+}

@@ -1,0 +1,39 @@
+// The five skeins, each with the motifs that it can stitch.
+import ../cloth
+import ../needle
+import ../rules/motifs { Dye, Motif }
+import ../rules/threads { skein_mm }
+import ../words
+import ./embroidery { Swatch }
+
+pub view Workbox() {
+  <ul class="workbox" aria-label="Skeins">
+    for dye in Dye.all { <Skein dye={dye}/> }
+  </ul>
+}
+
+view Skein(dye: Dye) {
+  thread = cloth.sampler.thread(dye)
+
+  <li class="skein dye-{dye.name}">
+    <div class="tag">
+      <h2>{dye.label}</h2>
+      <small>
+        "{words.length(thread.used_mm)} used, " <b>"{words.length(thread.left_mm)} left"</b>
+      </small>
+    </div>
+    <div class="bobbin">
+      <div class="floss" style.width="{F64(thread.left_mm * 100) / F64(skein_mm)}%"></div>
+    </div>
+    for motif in Motif.all.filter(it => it.dye == dye) {
+      <button
+        class="plain"
+        aria-pressed={needle.tool == :stitch(motif)}
+        on.click={needle.pick_up(:stitch(motif))}
+      >
+        <Swatch motif={motif}/>
+        {motif.label}
+      </button>
+    }
+  </li>
+}
