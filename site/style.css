@@ -6,6 +6,8 @@
   --font-heading: "Iowan Old Style", "Palatino Linotype", Palatino, Georgia, "Liberation Serif", serif;
 }
 
+@property --glow { syntax: "<color>"; inherits: true; initial-value: transparent; }
+
 /* It's day on the front of the cloth, and night on the back. */
 :root:has(.room.light), .room.light {
   --background: #e9dfca;
@@ -15,6 +17,9 @@
   --foreground: #36291e;
   --muted-foreground: #66563f;
   --border: #d3c4a5;
+  --secondary: #f8f2e4;
+  --muted: #ddd0b5;
+  --accent: #ddd0b5;
   --highlight: #a63a2b;
 }
 
@@ -26,6 +31,9 @@
   --foreground: #eee9dc;
   --muted-foreground: #a9aecb;
   --border: #363d69;
+  --secondary: #2a3158;
+  --muted: #2a3158;
+  --accent: #2a3158;
   --highlight: #f5d488;
 }
 

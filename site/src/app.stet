@@ -1,20 +1,25 @@
-import ./cloth
-import ./needle
-import ./views/front { Front }
-import ./views/toolbar { Toolbar }
+import widgets/shortcuts
+import widgets/tooltips
+import ./commands
+import ./hoop
+import ./views/stage { Stage }
 import ./views/workbox { Workbox }
 
 view Page() {
-  <main class="room light">
+  var listener = shortcuts.Listener()
+
+  <main
+    class="room"
+    class.light={not hoop.is_turned}
+    class.dark={hoop.is_turned}
+    on.keydown={if @listener.press(event, commands.all) is some(chosen) { commands.run(chosen) }}
+  >
     <header>
       <h1>"The Village on the Back"</h1>
       <p>"Stitch a tidy village. Moths move into the threads that you leave behind it."</p>
     </header>
     <div class="skeins"><Workbox/></div>
-    <div class="stage">
-      <div class="hoop"><Front sampler={cloth.sampler}/></div>
-      <p class="remark" role="status">{needle.remark}</p>
-      <Toolbar/>
-    </div>
+    <div class="stage"><Stage/></div>
+    <tooltips.Tooltips/>
   </main>
 }

@@ -1,5 +1,6 @@
 // What the player is holding, where it's pointed, and what came of using it.
 import ./cloth
+import ./hoop
 import ./rules/motifs { Motif }
 import ./rules/plots { Plot }
 import ./rules/restitching
@@ -10,6 +11,9 @@ import ./words
 pub type Tool = stitch(Motif) | unpick
 
 pub var tool = Tool.stitch(:cottage)
+
+// The motif to go back to after unpicking.
+var last_motif = Motif.cottage
 
 var aim: Plot? = none
 
@@ -55,7 +59,15 @@ fn fits_somewhere(motif: Motif) -> Bool {
 
 pub fn report(text: Str) { @news = (text, cloth.sampler) }
 
-pub fn pick_up(chosen: Tool) { (@tool, @news) = (chosen, none) }
+pub fn pick_up(chosen: Tool) {
+  (@tool, @news) = (chosen, none)
+  if chosen is :stitch(motif) { @last_motif = motif }
+  hoop.face_front()
+}
+
+pub fn toggle_unpicking() {
+  pick_up(if @tool == :unpick { :stitch(@last_motif) } else { :unpick })
+}
 
 pub fn point_at(plot: Plot) { (@aim, @news) = (plot, none) }
 

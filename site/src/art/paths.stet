@@ -34,6 +34,9 @@ pub fn under_legs(stitches: [Cross]) -> Text { at_each(stitches, "m-3.2 3.2l6.4-
 
 pub fn over_legs(stitches: [Cross]) -> Text { at_each(stitches, "m-3.2-3.2l6.4 6.4") }
 
+// From behind, neat cross-stitch is rows of short upright lines.
+pub fn reverse_legs(stitches: [Cross]) -> Text { at_each(stitches, "m0-2.5v5") }
+
 fn at_each(stitches: [Cross], stroke: Str) -> Text {
   stitches.map(it => "M{offset(it.x)} {offset(it.y)}{stroke}").join("")
 }

@@ -8,4 +8,5 @@
 .under { stroke: color-mix(in oklab, var(--floss), black 10%); }
 .over { stroke: color-mix(in oklab, var(--floss), white 5%); }
 
+.swatch .embroidery { stroke-width: 5; }
 .swatch { flex: none; width: var(--swatch, 2.75rem); height: auto; border-radius: 0.4rem; background: #faf5e7; }

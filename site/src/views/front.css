@@ -1,6 +1,9 @@
 /* A free plot is marked in washable pen. */
 .mark { stroke: #7f9cc0; stroke-width: 2; stroke-linecap: round; opacity: 0.6; }
 
+.lamplight { fill: #fff3c4; opacity: 0.6; }
+.showing-through { opacity: 0.85; }
+
 .preview { opacity: 0.5; }
 .carry { fill: none; stroke: var(--dark); stroke-width: 4; stroke-dasharray: 2 11; stroke-linecap: round; }
 

@@ -1,6 +1,7 @@
 // The front of the cloth, with its tidy village.
 import ../art/crosses { joins_of }
 import ../art/paths { Spot }
+import ../hoop
 import ../needle
 import ../rules/plots
 import ../rules/sampler { Sampler }
@@ -8,6 +9,7 @@ import ../rules/threads { Placement }
 import ./embroidery { Embroidery }
 import ./frame { Frame }
 import ./plot_buttons { PlotButtons }
+import ./strands { Strands }
 
 pub view Front(sampler: Sampler) {
   <Frame side="front" label="A village of {sampler.placements.size.with_noun("motif")}">
@@ -27,6 +29,10 @@ pub view Front(sampler: Sampler) {
     }
   </Frame>
   <svg class="overlay" viewBox={paths.view_box} aria-hidden="true">
+    if hoop.is_lit {
+      <circle class="lamplight" r="514"/>
+      <g class="showing-through"><Strands sampler={sampler}/></g>
+    }
     if needle.preview is some(next) { <Preview sampler={sampler} next={next}/> }
   </svg>
   <PlotButtons/>

@@ -20,6 +20,7 @@ b { color: var(--foreground); font-weight: 600; }
 
 button {
   display: flex;
+  justify-content: start;
   align-items: center;
   gap: 0.5rem;
   padding: 0.2rem;

@@ -1,0 +1,44 @@
+// Everything that has both a button and a key.
+import widgets/shortcuts { Command }
+import ./cloth
+import ./hoop
+import ./needle
+import ./rules/motifs { Motif }
+
+pub type Action = turn_over | light | unpick | undo | redo | choose(Motif)
+
+pub const all: List<Command<Action>> = [
+  Command { id: Action.turn_over, label: "Turn it over", keys: "t" },
+  Command { id: Action.light, label: "Hold to the light", keys: "l" },
+  Command { id: Action.unpick, label: "Unpick", keys: "u" },
+  Command { id: Action.undo, label: "Undo", keys: "mod+z" },
+  Command { id: Action.redo, label: "Redo", keys: "mod+shift+z" },
+]
+  + Motif.all.map(motif => {
+    Command { id: Action.choose(motif), label: motif.label, keys: "{(Int(motif) + 1) % 10}" }
+  })
+
+pub fn describe(chosen: Action) -> Command<Action> {
+  all.first_where(it => it.id == chosen) else panic("every action is listed")
+}
+
+pub fn is_possible(chosen: Action) -> Bool {
+  match chosen {
+    :light => not hoop.is_turned
+    :undo => cloth.can_undo
+    :redo => cloth.can_redo
+    else => true
+  }
+}
+
+pub fn run(chosen: Action) {
+  if not is_possible(chosen) { return }
+  match chosen {
+    :turn_over => hoop.turn_over()
+    :light => hoop.toggle_light()
+    :unpick => needle.toggle_unpicking()
+    :undo => cloth.step_back()
+    :redo => cloth.step_forward()
+    :choose(motif) => needle.pick_up(:stitch(motif))
+  }
+}

@@ -1,0 +1,1 @@
+.reverse { stroke: var(--middling); stroke-width: 4; stroke-linecap: round; opacity: 0.2; }

@@ -1,0 +1,26 @@
+// The back of the cloth. It's drawn in the front's coordinates, and turning the hoop mirrors it.
+import ../art/crosses { crosses_of, joins_of }
+import ../art/paths { Spot }
+import ../rules/sampler { Sampler }
+import ./frame { Frame }
+import ./strands { Glowworms, Strands, Tangles }
+
+pub view Back(sampler: Sampler) {
+  <Frame
+    side="back"
+    label="The back of the cloth, with {sampler.strands().size.with_noun("strand")}"
+  >
+    for placed in sampler.placements key placed.plot.name() {
+      <path
+        class="reverse dye-{placed.motif.dye.name}"
+        transform={Spot.in_plot(placed.plot).translation()}
+        d={paths.reverse_legs(crosses_of(placed.motif, joins_of(sampler, placed)))}
+      />
+    }
+    <Strands sampler={sampler}/>
+    <Tangles sampler={sampler}/>
+  </Frame>
+  <svg class="overlay" viewBox={paths.view_box} aria-hidden="true">
+    <Glowworms sampler={sampler}/>
+  </svg>
+}

@@ -1,0 +1,57 @@
+// The threads behind the cloth, for use inside an <svg>. They're placed as seen from the front.
+import ../art/paths { Spot }
+import ../rules/motifs { Dye }
+import ../rules/roads
+import ../rules/sampler { Sampler }
+
+fn route(sampler: Sampler, dye: Dye) -> Text {
+  paths.through(sampler.thread(dye).stops.map(stop => Spot.in_plot(stop.plot)))
+}
+
+pub view Strands(sampler: Sampler) {
+  for dye in Dye.all {
+    <polyline class="shadow" points={route(sampler, dye)}/>
+    <polyline class="thread dye-{dye.name}" points={route(sampler, dye)}/>
+  }
+
+  // The twists go over every thread, so that both colors show where one lies along another.
+  for dye in Dye.all {
+    <polyline
+      class="twist dye-{dye.name}"
+      stroke-dasharray="2 {11 + Int(dye)}"
+      points={route(sampler, dye)}
+    />
+  }
+  for placed in sampler.placements key placed.plot.name() {
+    <circle
+      class="knot dye-{placed.motif.dye.name}"
+      r="8"
+      transform={Spot.in_plot(placed.plot).translation()}
+    />
+  }
+}
+
+pub view Tangles(sampler: Sampler) {
+  for i, point in roads.tangles(sampler.strands()) key i {
+    <path
+      class="tangle"
+      transform="{Spot.of(point).translation()} rotate({i * 67})"
+      d="M-10 3C2-16 14-2 2 4S-12-8-1-5 9 14-1 9 2-4 11-4"
+    />
+  }
+}
+
+// A glowworm walks each road from its first motif to its last.
+pub view Glowworms(sampler: Sampler) {
+  for dye in Dye.all {
+    thread = sampler.thread(dye)
+    if thread.stops.size > 1 {
+      <polyline
+        class="glowworm"
+        pathLength="1"
+        points={route(sampler, dye)}
+        style.animation-duration="{thread.used_mm / 25}s"
+      />
+    }
+  }
+}
