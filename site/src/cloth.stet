@@ -6,9 +6,9 @@ import ./rules/sampler { Sampler }
 
 // A first visit finds a village already begun, so that there's something to turn over.
 const example = """
-  cottage B3 pond C7 lane D3 hedge G6 chapel D2 wheat G3 cottage E5 tree B2 well E3 lane B4
-  pond B6 windmill F2 hedge F7 beehive B5 cottage C3 lane D5 tree E1 wheat F3 pond C6 lane C4 D4
-  hedge F6 pond B7
+  lane D3 D4 D5 tree G2 lane C4 hedge G7 wheat H3 lane B4 beehive B5 E7 hedge F7 cottage B3
+  hedge G6 tree A5 chapel D2 wheat G3 tree C1 windmill F2 cottage C3 pond C6 B6 C7 well E3
+  cottage F5
   """
 
 var history = undo.History<Text>.new()

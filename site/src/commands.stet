@@ -34,7 +34,10 @@ pub fn is_possible(chosen: Action) -> Bool {
 pub fn run(chosen: Action) {
   if not is_possible(chosen) { return }
   match chosen {
-    :turn_over => hoop.turn_over()
+    :turn_over => {
+      needle.forget_news()
+      hoop.turn_over()
+    }
     :light => hoop.toggle_light()
     :unpick => needle.toggle_unpicking()
     :undo => cloth.step_back()

@@ -6,6 +6,7 @@ import ./rules/plots { Plot }
 import ./rules/restitching
 import ./rules/sampler { Sampler }
 import ./rules/threads { Placement }
+import ./settlement
 import ./words
 
 pub type Tool = stitch(Motif) | unpick
@@ -40,6 +41,10 @@ pub live remark = if @news is some((text, about)) and about == cloth.sampler {
 }
 
 fn advice() -> Text {
+  if hoop.is_turned {
+    return words.housing(settlement.homes.size, settlement.waiting)
+  }
+
   if @attempt is some(next) { return words.forecast(cloth.sampler, next) }
   :stitch(motif) = @tool else return "Choose a motif to unpick. Its thread goes back on the skein."
   if fits_somewhere(motif) {
@@ -58,6 +63,8 @@ fn fits_somewhere(motif: Motif) -> Bool {
 }
 
 pub fn report(text: Str) { @news = (text, cloth.sampler) }
+
+pub fn forget_news() { @news = none }
 
 pub fn pick_up(chosen: Tool) {
   (@tool, @news) = (chosen, none)

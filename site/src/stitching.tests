@@ -92,7 +92,7 @@ test "two tabs work on one village, and neither can undo the other's stitch" {
 }
 
 test "a damaged save gives way to the example" {
-  expect open_village("pond C3 C3").is_visible(role(:img, "A village of 23 motifs"))
+  expect open_village("pond C3 C3").is_visible(role(:img, "A village of 24 motifs"))
 }
 
 test "a tab that slept through another's stitch doesn't erase it" {

@@ -1,11 +1,18 @@
 // Helpers for the page's tests.
-import test_tabs { BrowserTab, css, open_blank_tab }
+import test_tabs { BrowserTab, css, open_blank_tab, wait }
 
 // Opens the page with this plan already in the hoop.
 pub fn open_village(plan: Str) -> BrowserTab {
   tab = open_blank_tab()
   tab.store(:local, "village", plan)
   tab.visit("/")
+  tab
+}
+
+pub fn open_back(plan: Str) -> BrowserTab {
+  tab = open_village(plan)
+  tab.click("Turn it over")
+  wait(1s)
   tab
 }
 

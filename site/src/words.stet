@@ -1,4 +1,5 @@
 // How the page puts measurements and refusals into words.
+import ./rules/moths { motifs_per_moth }
 import ./rules/sampler { Refusal, Sampler }
 import ./rules/threads { Placement }
 
@@ -26,5 +27,18 @@ pub fn refusal(sampler: Sampler, next: Placement, reason: Refusal) -> Text {
       needed = "{placement(next)} needs {length(thread.cost_of(next))} of {dye.name}"
       "{needed}, but the skein has {length(thread.left_mm)} left."
     }
+  }
+}
+
+// How the moths are getting on.
+pub fn housing(housed: Int, waiting: Int) -> Text {
+  settled = "{housed.with_noun("moth has", "moths have")} settled"
+  outside = "{waiting.with_noun("moth waits", "moths wait")} on the rim"
+  match (housed, waiting) {
+    (0, 0) => "Nobody is here yet. A moth comes for every {motifs_per_moth} motifs."
+    (0, _) => "{outside}. Cross your threads to enclose an empty space."
+    (1, 0) => "{settled} in the largest empty space."
+    (_, 0) => "{settled}, each in the largest space that was still empty."
+    else => "{settled}, and {outside} for an empty space."
   }
 }

@@ -1,1 +1,1 @@
-.reverse { stroke: var(--middling); stroke-width: 4; stroke-linecap: round; opacity: 0.2; }
+.reverse { stroke: var(--middling); stroke-width: 4; stroke-linecap: round; opacity: 0.26; }

@@ -2,6 +2,7 @@
 import ../art/crosses { crosses_of, joins_of }
 import ../art/paths { Spot }
 import ../rules/sampler { Sampler }
+import ./flock { Flock, Spaces }
 import ./frame { Frame }
 import ./strands { Glowworms, Strands, Tangles }
 
@@ -17,10 +18,12 @@ pub view Back(sampler: Sampler) {
         d={paths.reverse_legs(crosses_of(placed.motif, joins_of(sampler, placed)))}
       />
     }
+    <Spaces/>
     <Strands sampler={sampler}/>
     <Tangles sampler={sampler}/>
   </Frame>
   <svg class="overlay" viewBox={paths.view_box} aria-hidden="true">
     <Glowworms sampler={sampler}/>
   </svg>
+  <Flock/>
 }

@@ -1,0 +1,20 @@
+// Who lives behind the work that's in the hoop.
+import ./art/perches { Perch, perch_in }
+import ./cloth
+import ./rules/moths
+import ./rules/spaces { Space }
+import ./rules/species { Species }
+
+pub data Home { space: Space, species: Species, perch: Perch }
+
+live survey = spaces.survey(cloth.sampler)
+live settled = moths.settle(@survey.empty, @moth_count)
+
+pub live moth_count = moths.arrivals(cloth.sampler)
+pub live waiting = @settled.waiting
+pub live vacant = @settled.vacant
+pub live cluttered = @survey.cluttered
+
+pub live homes = @settled.homes.map(space => {
+  Home { space, species: Species.living_in(space), perch: perch_in(space.corners) }
+})

@@ -1,0 +1,38 @@
+import test_tabs { BrowserTab, css }
+import ./visits { open_back, open_village, remark }
+
+with test_tabs
+
+fn corners(tab: BrowserTab, selector: Str) -> List<Text> {
+  points = tab.attribute(css(selector), "points") else panic("it isn't a polygon")
+  points.words().list().map(it => Text(it)).sorted()
+}
+
+test "the smallest of three spaces is the one that two moths leave vacant" {
+  tab = open_back("hedge A4 H4 pond B4 C5 C2 F8 F4 lane D1")
+  expect remark(tab) == "2 moths have settled, each in the largest space that was still empty."
+  expect tab.count(css(".home")) == 2 and tab.count(css(".resident")) == 2
+  expect corners(tab, ".vacant") == ["-165,-55", "-165,55", "-275,-55"]
+}
+
+test "a moth sits in its space, and one with no space waits on the rim" {
+  tab = open_village("cottage A3 D6 A6 D3 pond H4 H5")
+  tab.set_reduced_motion(true)
+  behind_b5 = tab.bounding_box("G5, bare")
+  tab.click("Turn it over")
+  expect corners(tab, ".home") == ["-220,0", "-385,165", "-55,165"]
+  expect tab.bounding_box(css(".resident [data-species=cinnabar]")).overlaps(behind_b5)
+  expect tab.count(css(".resident.waiting")) == 1
+  expect remark(tab) == "1 moth has settled, and 1 moth waits on the rim for an empty space."
+}
+
+test "a knot in the only space keeps the moths out" {
+  tab = open_back("hedge A3 H3 pond B3 B6 G6 G3 lane D4")
+  expect tab.count(css(".home")) == 0
+  expect corners(tab, ".cluttered") == ["-275,-165", "-275,165", "275,-165", "275,165"]
+  expect remark(tab) == "2 moths wait on the rim. Cross your threads to enclose an empty space."
+}
+
+test "the back of a bare cloth says how to bring moths" {
+  expect remark(open_back("")) == "Nobody is here yet. A moth comes for every 3 motifs."
+}
