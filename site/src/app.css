@@ -20,3 +20,13 @@ header p { margin: 0.5rem 0 0; color: var(--muted-foreground); }
 
 .stage { grid-area: stage; min-width: 0; }
 .skeins { grid-area: workbox; min-width: 0; }
+.notes {
+  grid-area: notes;
+  display: flex;
+  flex-direction: column;
+  gap: 0.8rem;
+  min-width: 0;
+  max-height: max(38rem, 100dvh - 2.5rem);
+}
+
+.notes :global(h2) { margin: 0; font-size: 1.45rem; font-style: italic; font-weight: 500; }

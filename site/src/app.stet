@@ -2,6 +2,7 @@ import widgets/shortcuts
 import widgets/tooltips
 import ./commands
 import ./hoop
+import ./views/notes { BackNotes }
 import ./views/stage { Stage }
 import ./views/workbox { Workbox }
 
@@ -20,6 +21,9 @@ view Page() {
     </header>
     <div class="skeins"><Workbox/></div>
     <div class="stage"><Stage/></div>
+    <aside class="notes">
+      if hoop.is_turned { <BackNotes/> }
+    </aside>
     <tooltips.Tooltips/>
   </main>
 }

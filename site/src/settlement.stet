@@ -7,6 +7,9 @@ import ./rules/species { Species }
 
 pub data Home { space: Space, species: Species, perch: Perch }
 
+// The space that the player has picked out from the list of residents.
+var picked: Space? = none
+
 live survey = spaces.survey(cloth.sampler)
 live settled = moths.settle(@survey.empty, @moth_count)
 
@@ -18,3 +21,10 @@ pub live cluttered = @survey.cluttered
 pub live homes = @settled.homes.map(space => {
   Home { space, species: Species.living_in(space), perch: perch_in(space.corners) }
 })
+
+// Whose home is picked out, for as long as it stands.
+pub live visited = @homes.find_where(home => home.space == @picked)
+
+pub fn visit(turn: Int) {
+  @picked = if @visited == turn { none } else { @homes.get(turn)?.space }
+}

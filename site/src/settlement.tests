@@ -1,4 +1,4 @@
-import test_tabs { BrowserTab, css }
+import test_tabs { BrowserTab, css, wait }
 import ./visits { open_back, open_village, remark }
 
 with test_tabs
@@ -35,4 +35,32 @@ test "a knot in the only space keeps the moths out" {
 
 test "the back of a bare cloth says how to bring moths" {
   expect remark(open_back("")) == "Nobody is here yet. A moth comes for every 3 motifs."
+}
+
+test "the residents are listed from the largest home down, with their figures" {
+  tab = open_back("hedge A4 H4 pond B4 C5 C2 F8 F4 lane D1")
+  expect tab.texts(css(".census div")) == ["Roads 5", "Tangles 2", "Hammocks 2"]
+  expect tab.texts(css(".residents .area")) == ["16.0 cm²", "4.0 cm²"]
+  expect tab.texts(css(".residents b")) == ["Muslin", "Muslin"]
+  expect tab.texts(css(".residents small")) == ["3 sides", "3 sides"]
+  expect tab.name_of(css("li:first-child .walls")) == "blue, green"
+  expect tab.texts(css(".footnotes p")) == ["1 space is still vacant."]
+}
+
+test "the list says why a space has no moth" {
+  tab = open_back("hedge A3 H3 pond B3 B6 G6 G3 lane D4")
+  expect tab.texts(css(".footnotes p"))
+    == ["Nobody has settled yet.", "1 space has a knot inside, which keeps moths out."]
+}
+
+test "picking a resident lights up its home, until a thread is carried through it" {
+  tab = open_back("hedge A4 H4 pond B4 C5 C2 F8 F4 lane D3")
+  tab.click(css(".residents li:last-child button"))
+  expect corners(tab, ".visited") == ["-165,-275", "-165,-55", "-55,-55"]
+  tab.click("Lane")
+  wait(1s)
+  tab.click("B3, bare")
+  tab.click("Turn it over")
+  expect tab.count(css(".visited")) == 0
+  expect tab.texts(css(".residents .area")) == ["16.0 cm²", "3.0 cm²", "2.0 cm²"]
 }

@@ -1,10 +1,16 @@
 // How the page puts measurements and refusals into words.
 import ./rules/moths { motifs_per_moth }
 import ./rules/sampler { Refusal, Sampler }
+import ./rules/spaces { square_cm }
 import ./rules/threads { Placement }
 
 pub fn length(mm: Int) -> Text {
   if mm % 10 == 0 { "{mm / 10} cm" } else { "{mm / 10}.{mm % 10} cm" }
+}
+
+pub fn area(size: Int) -> Text {
+  tenths = (size * 10 + square_cm / 2) / square_cm
+  if tenths == 0 { "a sliver" } else { "{tenths / 10}.{tenths % 10} cm²" }
 }
 
 pub fn placement(placed: Placement) -> Text { "{placed.motif.label} at {placed.plot.name()}" }

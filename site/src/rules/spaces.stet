@@ -5,11 +5,13 @@ import ./roads { passes_through }
 import ./sampler { Sampler }
 import ./threads { Strand }
 
+// Areas are in square micrometers.
+pub const square_cm = 100_000_000
+
 pub data Space {
   corners: List<Point>,
   // The colors that run along each side.
   walls: List<List<Dye>>,
-  // In square micrometers.
   area: Int,
 }
 

@@ -1,8 +1,6 @@
 // Which kind of moth lives in a space. This never affects which spaces are chosen.
 import ./motifs { Dye }
-import ./spaces { Space }
-
-const square_cm = 100_000_000
+import ./spaces { Space, square_cm }
 
 pub table Species | label: Str     | haunt: Str {
   muslin          | "Muslin"       | "Any ordinary space"

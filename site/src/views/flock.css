@@ -2,6 +2,7 @@ pattern rect { fill: #a0467d55; }
 pattern path { stroke: #ffd9b033; stroke-width: 1.2; }
 
 .home { fill: url(#netting); }
+.home.visited { fill: #ffe7b0cc; }
 .vacant { fill: #b9c6ff1f; }
 .cluttered { fill: #05061455; }
 .rope { stroke: #ffeec499; stroke-width: 1.5; stroke-dasharray: 4 3; }

@@ -25,7 +25,11 @@ pub view Spaces() {
     <polygon class="vacant" points={outline(space.corners)}/>
   }
   for i, home in settlement.homes key i {
-    <polygon class="home" points={outline(home.space.corners)}/>
+    <polygon
+      class="home"
+      class.visited={settlement.visited == i}
+      points={outline(home.space.corners)}
+    />
     <Hammock home={home}/>
   }
 }

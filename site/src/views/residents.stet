@@ -1,0 +1,57 @@
+// The figures for the back of the cloth, and who lives where.
+import ../cloth
+import ../rules/roads
+import ../settlement { Home }
+import ../words
+import ./moth { Moth }
+
+pub view Census() {
+  strands = cloth.sampler.strands()
+
+  <dl class="census">
+    <div><dt>"Roads"</dt><dd>{strands.size}</dd></div>
+    <div><dt>"Tangles"</dt><dd>{roads.tangles(strands).size}</dd></div>
+    <div><dt>"Hammocks"</dt><dd>{settlement.homes.size}</dd></div>
+  </dl>
+}
+
+pub view Residents() {
+  <ol class="residents">
+    for turn, home in settlement.homes key turn { <Entry home={home} turn={turn}/> }
+  </ol>
+  <div class="footnotes">
+    if settlement.homes.is_empty() { <p>"Nobody has settled yet."</p> }
+    if not settlement.vacant.is_empty() {
+      <p>"{settlement.vacant.size.with_noun("space is", "spaces are")} still vacant."</p>
+    }
+    if not settlement.cluttered.is_empty() {
+      <p>
+        "{settlement.cluttered.size.with_noun("space has", "spaces have")} a knot inside, which keeps moths out."
+      </p>
+    }
+  </div>
+}
+
+view Entry(home: Home, turn: Int) {
+  dyes = home.space.dyes()
+
+  <li>
+    <button
+      class="plain"
+      aria-pressed={settlement.visited == turn}
+      on.click={settlement.visit(turn)}
+    >
+      <Moth kind={home.species}/>
+      <span class="name">
+        <b>{home.species.label}</b>
+        <small>
+          "{home.space.side_count()} sides"
+          <span class="walls" role="img" aria-label={dyes.map(dye => dye.name).join(", ")}>
+            for dye in dyes { <i class="dye-{dye.name}"></i> }
+          </span>
+        </small>
+      </span>
+      <span class="area">{words.area(home.space.area)}</span>
+    </button>
+  </li>
+}
