@@ -30,3 +30,4 @@ header p { margin: 0.5rem 0 0; color: var(--muted-foreground); }
 }
 
 .notes :global(h2) { margin: 0; font-size: 1.45rem; font-style: italic; font-weight: 500; }
+.notes :global([role="tablist"]) { flex: none; }

@@ -48,3 +48,13 @@ pub fn housing(housed: Int, waiting: Int) -> Text {
     else => "{settled}, and {outside} for an empty space."
   }
 }
+
+pub fn reordering(extra_mm: Int) -> Text {
+  amount = match extra_mm.sign() {
+    0 => "just as much"
+    1 => "{length(extra_mm)} more"
+    else => "{length(-extra_mm)} less"
+  }
+
+  "The front is just the same, and this order takes {amount} thread."
+}

@@ -4,6 +4,7 @@ import ../art/paths { Spot }
 import ../rules/sampler { Sampler }
 import ./flock { Flock, Spaces }
 import ./frame { Frame }
+import ./notes
 import ./strands { Glowworms, Strands, Tangles }
 
 pub view Back(sampler: Sampler) {
@@ -26,4 +27,20 @@ pub view Back(sampler: Sampler) {
     <Glowworms sampler={sampler}/>
   </svg>
   <Flock/>
+  if notes.shows_order { <Numbers sampler={sampler}/> }
+}
+
+// Each knot's turn in the order of stitching.
+view Numbers(sampler: Sampler) {
+  <svg class="overlay" viewBox={paths.view_box} aria-hidden="true">
+    for turn, placed in sampler.placements key turn {
+      <g
+        class="number dye-{placed.motif.dye.name}"
+        transform={Spot.in_plot(placed.plot).translation()}
+      >
+        <circle r="18"/>
+        <text>{turn + 1}</text>
+      </g>
+    }
+  </svg>
 }

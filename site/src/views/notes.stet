@@ -1,8 +1,47 @@
 // What's written beside the hoop while its back is showing.
+import icons { Icon }
+import widgets/tabs
+import ../cloth
+import ../reordering
+import ./order { Order }
 import ./residents { Census, Residents }
 
+table Topic | label: Str {
+  residents | "Residents"
+  order     | "Stitching order"
+}
+
+var topic = Topic.residents
+
+pub live shows_order = @topic == :order
+
 pub view BackNotes() {
+  has_no_strands = cloth.sampler.strands().is_empty()
+
   <h2>"The other village"</h2>
   <Census/>
-  <Residents/>
+  <div class="restitch">
+    <p>"The same front can hide a very different back. Try it in another order."</p>
+    <button disabled={has_no_strands} on.click={reordering.shuffle()}>
+      <Icon name={icons.shuffle}/>"Shuffle"
+    </button>
+    <button disabled={has_no_strands} on.click={reordering.tidy()}>
+      <Icon name={icons.spool}/>"Save thread"
+    </button>
+  </div>
+  <tabs.Tabs
+    id="topics"
+    aria-label="Notes"
+    items={Topic.all}
+    selected={@topic}
+    on.select={@topic = value}
+  >
+    view label(shown) { {shown.label} }
+  </tabs.Tabs>
+  <tabs.Panel id="topics" class="topic">
+    match @topic {
+      :residents => <Residents/>
+      :order => <Order/>
+    }
+  </tabs.Panel>
 }
