@@ -1,7 +1,9 @@
 import widgets/shortcuts
+import widgets/toasts
 import widgets/tooltips
 import ./commands
 import ./hoop
+import ./views/moth_book { MothBook }
 import ./views/notes { BackNotes }
 import ./views/stage { Stage }
 import ./views/workbox { Workbox }
@@ -22,8 +24,9 @@ view Page() {
     <div class="skeins"><Workbox/></div>
     <div class="stage"><Stage/></div>
     <aside class="notes">
-      if hoop.is_turned { <BackNotes/> }
+      if hoop.is_turned { <BackNotes/> } else { <MothBook/> }
     </aside>
+    <toasts.ToastList/>
     <tooltips.Tooltips/>
   </main>
 }

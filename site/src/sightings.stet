@@ -1,0 +1,27 @@
+// The kinds of moth that the player has seen, on this cloth or any earlier one.
+import storage
+import widgets/toasts
+import ./hoop
+import ./rules/species { Species }
+import ./settlement
+
+// A moth has to land before it counts.
+const landing_time = 1.5s
+
+live names = storage.slot("moth-book", List<Text>())
+
+pub live seen = Species.all.filter(kind => @names.value.has(kind.name))
+
+live newcomers = Species.all.filter(kind => {
+  not @seen.has(kind) and settlement.homes.any(home => home.species == kind)
+})
+
+task note_newcomers {
+  run while hoop.is_turned and not @newcomers.is_empty()
+  restart on @newcomers
+
+  await sleep(landing_time)
+  kinds = @newcomers
+  toasts.show("New in your moth book: {kinds.map(kind => kind.label).join(", ")}")
+  @names.change(known => known.append(kinds.map(kind => Text(kind.name))))
+}
