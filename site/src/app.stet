@@ -1,8 +1,10 @@
+import widgets/dialog
 import widgets/shortcuts
 import widgets/toasts
 import widgets/tooltips
 import ./commands
 import ./hoop
+import ./views/errands { Errands }
 import ./views/moth_book { MothBook }
 import ./views/notes { BackNotes }
 import ./views/stage { Stage }
@@ -20,6 +22,7 @@ view Page() {
     <header>
       <h1>"The Village on the Back"</h1>
       <p>"Stitch a tidy village. Moths move into the threads that you leave behind it."</p>
+      <Errands/>
     </header>
     <div class="skeins"><Workbox/></div>
     <div class="stage"><Stage/></div>
@@ -27,6 +30,7 @@ view Page() {
       if hoop.is_turned { <BackNotes/> } else { <MothBook/> }
     </aside>
     <toasts.ToastList/>
+    <dialog.ConfirmDialog/>
     <tooltips.Tooltips/>
   </main>
 }

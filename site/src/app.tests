@@ -1,4 +1,5 @@
 import test_tabs { css, open_tab, role }
+import ./visits
 
 with test_tabs
 
@@ -7,4 +8,26 @@ test "a first visit shows a village that's already begun" {
   expect tab.is_visible(role(:img, "A village of 24 motifs"))
   expect tab.count(css("[data-motif=cottage]")) == 3
   expect tab.attribute(css("[data-motif=chapel]"), "transform") == "translate(-55,-275)"
+}
+
+test "a fresh cloth asks first, unless the village is only the example" {
+  tab = open_tab("/")
+  for step in ["Unpick", "Fresh cloth", "C3, bare", "Fresh cloth", "Cancel"] { tab.click(step) }
+
+  expect visits.plan_in(tab) == "cottage C3"
+  tab.click("Fresh cloth")
+  tab.click("Unpick it all")
+  tab.reload()
+  expect tab.is_visible(role(:img, "A village of 0 motifs")) and tab.is_disabled("Fresh cloth")
+}
+
+test "the help gives the rules, and holds the keys while it's open" {
+  tab = open_tab("/")
+  tab.click("Help")
+  expect tab.is_visible("A skein is 120 cm long.")
+  tab.press("t")
+  tab.click("Back to the hoop")
+  expect tab.count(css(".turned")) == 0
+  tab.press("t")
+  expect tab.count(css(".turned")) == 1
 }

@@ -23,6 +23,7 @@ live saved = storage.slot(
 )
 
 pub live sampler = plans.follow(@saved.value) else panic("a plan is checked when it's loaded")
+pub live has_own_work = @saved.value != example and not @sampler.placements.is_empty()
 pub live can_undo = @history.can_undo()
 pub live can_redo = @history.can_redo()
 

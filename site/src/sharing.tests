@@ -1,0 +1,34 @@
+import test_tabs { css, open_tab, role }
+import ./visits { open_village, plan_in }
+
+with test_tabs
+
+test "a copied link gives a friend the same village, in the same order" {
+  tab = open_village("cottage E3 pond D4 cottage C3")
+  tab.click("Copy link")
+  link = tab.copied() else panic("nothing was copied")
+  query = link.cut('?').1 else panic("the link has no query")
+  friend = open_tab("/?{query}", browser: "friend")
+  friend.click("F3, bare")
+  friend.reload()
+  expect friend.count(role(:dialog)) == 0
+  expect plan_in(friend) == "cottage E3 pond D4 cottage C3 F3"
+}
+
+test "a link asks before it takes the place of someone's own work" {
+  tab = open_village("pond D4")
+  tab.visit("/?village=tree-C3")
+  tab.click("Keep mine")
+  expect plan_in(tab) == "pond D4"
+  tab.visit("/?village=tree-C3")
+  tab.click("Open it")
+  expect plan_in(tab) == "tree C3"
+  tab.click("Undo")
+  expect plan_in(tab) == "pond D4"
+}
+
+test "a link that was cut short changes nothing" {
+  tab = open_village("pond D4")
+  tab.visit("/?village=tree-C3-cott")
+  expect tab.has_text(css(".toast"), "That link is frayed") and plan_in(tab) == "pond D4"
+}

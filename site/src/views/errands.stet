@@ -1,0 +1,41 @@
+// The buttons for things that are done now and then.
+import icons { Icon }
+import widgets/dialog
+import ../cloth
+import ../needle
+import ../rules/sampler { Sampler }
+import ../sharing
+import ./help { Help }
+
+action start_afresh() {
+  skip if running
+
+  if cloth.has_own_work {
+    detail = "Your moth book is kept. Undo brings the village back until you leave this page."
+    is_sure =
+      await dialog.confirm("Unpick the whole village?", detail: detail, accept: "Unpick it all")
+    if not is_sure { return }
+  }
+
+  cloth.mount(Sampler())
+  needle.pick_up(:stitch(:cottage))
+}
+
+pub view Errands() {
+  var shows_help = false
+
+  is_bare = cloth.sampler.placements.is_empty()
+
+  <div class="errands">
+    <button class="ghost small" disabled={is_bare} on.click={start_afresh()}>
+      <Icon name={icons.circle_dashed}/>"Fresh cloth"
+    </button>
+    <button class="ghost small" disabled={is_bare} on.click={sharing.copy_link()}>
+      <Icon name={icons.link}/>"Copy link"
+    </button>
+    <button class="ghost small" on.click={@shows_help = true}>
+      <Icon name={icons.info}/>"Help"
+    </button>
+  </div>
+  if @shows_help { <Help on.close={@shows_help = false}/> }
+}

@@ -1,0 +1,33 @@
+// The rules, in the player's words.
+import widgets/dialog
+import widgets/shortcuts
+import ../commands
+import ../rules/moths { motifs_per_moth }
+import ../rules/threads { skein_mm }
+import ../words
+
+pub view Help(on.close) {
+  <dialog.Dialog aria-label="How it works" on.close={on.close()}>
+    <div class="help">
+      <h2 tabindex="-1" autofocus>"How it works"</h2>
+      <p>
+        <b>"Each color is one thread. "</b>
+        "It runs straight behind the cloth from its last motif to its next, so the order that you "
+        "stitch in draws the back. Each run is a road, and each crossing is a tangle."
+      </p>
+      <p>
+        <b>"A skein is {words.length(skein_mm)} long. "</b>
+        "It pays for the motifs and for the roads between them. Unpicking winds the thread back on."
+      </p>
+      <p>
+        <b>"A moth comes for every {motifs_per_moth} motifs. "</b>
+        "It slings a hammock in the largest space that has thread all round it, and no knot or "
+        "other moth inside. A space that suits several kinds gets the last of them in the moth book."
+      </p>
+      <h3>"Keys"</h3>
+      <p>"The digits choose a motif. On the cloth, the arrows move and Enter stitches."</p>
+      <shortcuts.Sheet commands={commands.all.filter(it => it.id is not :choose(_))}/>
+      <button class="primary" on.click={on.close()}>"Back to the hoop"</button>
+    </div>
+  </dialog.Dialog>
+}
