@@ -6,6 +6,8 @@
   --font-heading: "Iowan Old Style", "Palatino Linotype", Palatino, Georgia, "Liberation Serif", serif;
 }
 
+h1, h2, h3 { font-family: var(--font-heading); }
+
 @property --glow { syntax: "<color>"; inherits: true; initial-value: transparent; }
 
 /* It's day on the front of the cloth, and night on the back. */

@@ -31,3 +31,8 @@ test "the help gives the rules, and holds the keys while it's open" {
   tab.press("t")
   expect tab.count(css(".turned")) == 1
 }
+
+test "the columns are lettered and the rows numbered" {
+  labels = open_tab("/").texts(css(".front text"))
+  expect labels.sorted().join("") == "12345678ABCDEFGH"
+}

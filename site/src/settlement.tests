@@ -50,7 +50,7 @@ test "the residents are listed from the largest home down, with their figures" {
 test "the list says why a space has no moth" {
   tab = open_back("hedge A3 H3 pond B3 B6 G6 G3 lane D4")
   expect tab.texts(css(".footnotes p"))
-    == ["Nobody has settled yet.", "1 space has a knot inside, which keeps moths out."]
+    == ["Nobody has settled yet.", "1 dark space has a knot inside, which keeps moths out."]
 }
 
 test "picking a resident lights up its home, until a thread is carried through it" {

@@ -39,8 +39,10 @@ pub fn Plot.is_in_hoop(self) -> Bool {
 
 pub fn Plot.step(self, across: Int, down: Int) -> Plot? { Plot.at(@column + across, @row + down) }
 
+pub fn Plot.letter(self) -> Text { "{Char(column_letters[@column])}" }
+
 // A name such as "C4".
-pub fn Plot.name(self) -> Text { "{Char(column_letters[@column])}{@row + 1}" }
+pub fn Plot.name(self) -> Text { "{@letter()}{@row + 1}" }
 
 pub fn Plot.named(name: Str) -> Plot? { all.first_where(plot => plot.name() == name) }
 

@@ -14,7 +14,7 @@
 
 .inner-ring, .outer-ring, .seam, .grain, .sheen { fill: none; stroke-linecap: round; }
 .inner-ring { stroke: color-mix(in oklab, var(--wood), black 10%); stroke-width: 14; }
-.outer-ring { stroke: var(--wood); stroke-width: 26; }
+.outer-ring { stroke: var(--wood); stroke-width: 32; }
 .seam { stroke: #3a200888; stroke-width: 2; }
 .grain { stroke: #5a320c38; stroke-width: 1.6; }
 .sheen { stroke: #ffffff2b; stroke-width: 5; }

@@ -20,11 +20,11 @@ pub view Frame(side: Str, label: Str, children: view()) {
     <circle class="sag" r="516"/>
     <Clasp/>
     <circle class="inner-ring" r="521"/>
-    <circle class="outer-ring" r="541"/>
+    <circle class="outer-ring" r="544"/>
     <circle class="seam" r="528"/>
     <circle class="grain" r="536" stroke-dasharray="310 60 140 180 420 90"/>
-    <circle class="grain" r="547" stroke-dasharray="120 150 500 70 260 110"/>
-    <circle class="sheen" r="541" stroke-dasharray="520 330 200 240"/>
+    <circle class="grain" r="552" stroke-dasharray="120 150 500 70 260 110"/>
+    <circle class="sheen" r="544" stroke-dasharray="520 330 200 240"/>
     children()
   </svg>
 }

@@ -1,5 +1,7 @@
 /* A free plot is marked in washable pen. */
-.mark { stroke: #7f9cc0; stroke-width: 2; stroke-linecap: round; opacity: 0.6; }
+.mark { stroke: #7f9cc0; stroke-width: 2.4; stroke-linecap: round; }
+
+text { font: italic 23px var(--font-heading); fill: #6683a8; text-anchor: middle; dominant-baseline: central; }
 
 .lamplight { fill: #fff3c4; opacity: 0.6; }
 .showing-through { opacity: 0.85; }

@@ -13,6 +13,7 @@ import ./strands { Strands }
 
 pub view Front(sampler: Sampler) {
   <Frame side="front" label="A village of {sampler.placements.size.with_noun("motif")}">
+    <Legend/>
     for plot in plots.all key plot.name() {
       if sampler.motif_at(plot) is none {
         <path class="mark" transform={Spot.in_plot(plot).translation()} d="M-5-5 5 5M5-5-5 5"/>
@@ -36,6 +37,19 @@ pub view Front(sampler: Sampler) {
     if needle.preview is some(next) { <Preview sampler={sampler} next={next}/> }
   </svg>
   <PlotButtons/>
+}
+
+// A letter heads each column, and a number each row.
+view Legend() {
+  for plot in plots.all key plot.name() {
+    spot = Spot.in_plot(plot)
+    if plot.step(0, -1) is none {
+      <text x={spot.x} y={spot.y - 72.0}>{plot.letter()}</text>
+    }
+    if plot.step(-1, 0) is none {
+      <text x={spot.x - 72.0} y={spot.y}>{plot.row + 1}</text>
+    }
+  }
 }
 
 // The motif that's about to be stitched, and the way that its thread would come.

@@ -26,7 +26,7 @@ pub view Residents() {
     }
     if not settlement.cluttered.is_empty() {
       <p>
-        "{settlement.cluttered.size.with_noun("space has", "spaces have")} a knot inside, which keeps moths out."
+        "{settlement.cluttered.size.with_noun("dark space has", "dark spaces have")} a knot inside, which keeps moths out."
       </p>
     }
   </div>
