@@ -31,3 +31,32 @@ header p { margin: 0.5rem 0 0; color: var(--muted-foreground); }
 
 .notes :global(h2) { margin: 0; font-size: 1.45rem; font-style: italic; font-weight: 500; }
 .notes :global([role="tablist"]) { flex: none; }
+
+/* With no room at the sides, everything goes under the hoop. */
+@media (width < 68rem) {
+  .room {
+    grid-template: "title" "stage" "workbox" "notes" 1fr / minmax(0, 38rem);
+    gap: 0.9rem;
+    padding: 0.75rem 0.75rem 2rem;
+  }
+
+  .room.dark { grid-template-areas: "title" "stage" "notes" "workbox"; }
+  h1 { font-size: 1.75rem; }
+  header p { margin-top: 0.2rem; }
+  .notes { max-height: none; margin-top: 0.5rem; }
+}
+
+/* A window that's narrow but wider than it's tall has room on one side. */
+@media (44rem <= width < 68rem) and (orientation: landscape) {
+  .room {
+    grid-template:
+      "stage title"
+      "stage workbox"
+      "stage notes" 1fr
+      / minmax(0, max(19rem, 100dvh - 9rem)) 21rem;
+    column-gap: 2rem;
+  }
+
+  .room.dark { grid-template-areas: "stage title" "stage notes" "stage workbox"; }
+  .stage { position: sticky; top: 0.75rem; align-self: start; }
+}

@@ -36,3 +36,21 @@ test "the columns are lettered and the rows numbered" {
   labels = open_tab("/").texts(css(".front text"))
   expect labels.sorted().join("") == "12345678ABCDEFGH"
 }
+
+test "on a phone, the page fits and a finger can stitch" {
+  tab = test_tabs.open_blank_tab()
+  tab.add_touch_screen()
+  tab.resize(360, 740)
+  tab.visit("/")
+  for step in ["Fresh cloth", "Pond", "A4, bare", "H5, bare"] { tab.tap(step) }
+
+  expect visits.plan_in(tab) == "pond A4 H5" and visits.remark(tab) == "Pond at H5 is stitched."
+  expect not tab.overflows_horizontally(css("html"))
+  tab.tap("Turn it over")
+  expect not tab.overflows_horizontally(css("html"))
+}
+
+test "nothing panics under random use" {
+  set_time_limit(120s)
+  open_tab("/").run_random_steps(60)
+}

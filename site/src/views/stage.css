@@ -27,3 +27,7 @@
   font: italic 1.08rem / 1.3 var(--font-heading);
   text-align: center;
 }
+
+@media (width < 30rem) {
+  .remark { font-size: 0.98rem; }
+}

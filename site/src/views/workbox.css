@@ -36,3 +36,13 @@ button[aria-pressed="true"] {
   box-shadow: 0 0 0 2px var(--middling);
   font-weight: 700;
 }
+
+@media (width < 68rem) {
+  .workbox { grid-template-columns: repeat(5, minmax(0, 1fr)); gap: 0.4rem; }
+  .skein { grid-template-columns: minmax(0, 1fr); align-content: start; }
+  .tag { order: 2; flex-direction: column; align-items: center; text-align: center; }
+  .bobbin { order: 1; }
+  h2, .used { display: none; }
+  small { font-size: 0.66rem; white-space: nowrap; }
+  button { --swatch: 2.3rem; flex-direction: column; gap: 0; font-size: 0.75rem; }
+}

@@ -19,7 +19,8 @@ view Skein(dye: Dye) {
     <div class="tag">
       <h2>{dye.label}</h2>
       <small>
-        "{words.length(thread.used_mm)} used, " <b>"{words.length(thread.left_mm)} left"</b>
+        <span class="used">"{words.length(thread.used_mm)} used, "</span>
+        <b>"{words.length(thread.left_mm)} left"</b>
       </small>
     </div>
     <div class="bobbin">
