@@ -32,6 +32,10 @@ header p { margin: 0.5rem 0 0; color: var(--muted-foreground); }
 .notes :global(h2) { margin: 0; font-size: 1.45rem; font-style: italic; font-weight: 500; }
 .notes :global([role="tablist"]) { flex: none; }
 
+@media (height < 47rem) {
+  h1 { font-size: 1.65rem; }
+}
+
 /* With no room at the sides, everything goes under the hoop. */
 @media (width < 68rem) {
   .room {

@@ -1,4 +1,6 @@
 import test_tabs { BrowserTab, css }
+import ./rules/helpers { scattered }
+import ./rules/plans
 import ./visits { open_back, plan_in, remark, skein }
 
 with test_tabs
@@ -60,4 +62,12 @@ test "Shuffle gives the same village another back" {
   for label in ["A4, hedge", "D4, hedge", "E4, tree", "G4, tree", "H4, bare"] {
     expect tab.is_visible(label)
   }
+}
+
+test "a wild order that empties the skeins houses 17 moths, and can be restitched" {
+  tab = open_back(plans.write(scattered(3, 400)))
+  expect tab.count(css(".knot")) == 51 and tab.count(css(".residents li")) == 17
+  tab.click("Shuffle")
+  tab.click("Save thread")
+  expect remark(tab).ends_with("less thread.")
 }

@@ -17,7 +17,13 @@ pub fn perch_in(corners: [Point]) -> Perch {
     climb(Spot { x: (a.x + b.x + c.x) / 3.0, y: (a.y + b.y + c.y) / 3.0 }, walls)
   })
 
-  candidates.max_by(it => it.room) else panic("a space has corners")
+  roomiest = candidates.max_by(it => it.room) else panic("a space has corners")
+
+  // A long hall is as roomy at its ends, but a moth looks best in the middle.
+  count = F64(walls.size)
+  middle =
+    perch_at(Spot { x: walls.sum(it => it.0.x) / count, y: walls.sum(it => it.0.y) / count }, walls)
+  if middle.room > 0.95 * roomiest.room { middle } else { roomiest }
 }
 
 // Where a hammock through this spot is tied, on the nearest walls to its left and right.

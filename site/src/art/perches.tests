@@ -3,12 +3,12 @@ import ../rules/spaces
 
 fn outline(names: Str) -> List<Point> { names.words().list().map(name => Point.of(plot(name))) }
 
-test "a moth perches in the middle of a square, with its hammock tied to either side" {
-  square = outline("C3 F3 F6 C6")
-  perch = perch_in(square)
+test "a moth perches in the middle of a hall, with its hammock tied to either side" {
+  hall = outline("B3 G3 G6 B6")
+  perch = perch_in(hall)
   expect perch.spot.x.hypot(perch.spot.y) < 5.0
-  (left, right) = hammock_ends(perch.spot, square)
-  expect (left.x, right.x) == (-165.0, 165.0)
+  (left, right) = hammock_ends(perch.spot, hall)
+  expect (left.x, right.x) == (-275.0, 275.0)
 }
 
 test "a moth perches inside a horseshoe, and not in its gap" {

@@ -13,3 +13,8 @@ li:not(.seen) .plate { filter: brightness(0); opacity: 0.2; }
 
 b { align-self: end; font: 600 1rem / 1.2 var(--font-heading); }
 li small { color: var(--muted-foreground); }
+
+@media (height < 47rem) {
+  .book { gap: 0.3rem; }
+  .plate { --moth: 2.3rem; }
+}

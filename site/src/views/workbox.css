@@ -37,6 +37,12 @@ button[aria-pressed="true"] {
   font-weight: 700;
 }
 
+@media (height < 47rem) {
+  .workbox { gap: 0.5rem; }
+  .skein { row-gap: 0.25rem; }
+  button { --swatch: 2.1rem; }
+}
+
 @media (width < 68rem) {
   .workbox { grid-template-columns: repeat(5, minmax(0, 1fr)); gap: 0.4rem; }
   .skein { grid-template-columns: minmax(0, 1fr); align-content: start; }
