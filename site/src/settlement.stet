@@ -1,6 +1,6 @@
 // Who lives behind the work that's in the hoop.
 import ./art/perches { Perch, perch_in }
-import ./cloth
+import ./replay
 import ./rules/moths
 import ./rules/spaces { Space }
 import ./rules/species { Species }
@@ -10,10 +10,10 @@ pub data Home { space: Space, species: Species, perch: Perch }
 // The space that the player has picked out from the list of residents.
 var picked: Space? = none
 
-live survey = spaces.survey(cloth.sampler)
+live survey = spaces.survey(replay.shown)
 live settled = moths.settle(@survey.empty, @moth_count)
 
-pub live moth_count = moths.arrivals(cloth.sampler)
+pub live moth_count = moths.arrivals(replay.shown)
 pub live waiting = @settled.waiting
 pub live vacant = @settled.vacant
 pub live cluttered = @survey.cluttered

@@ -2,7 +2,9 @@
 import icons { Icon }
 import widgets/tabs
 import ../cloth
+import ../needle
 import ../reordering
+import ../replay
 import ./order { Order }
 import ./residents { Census, Residents }
 
@@ -15,10 +17,24 @@ var topic = Topic.residents
 
 pub live shows_order = @topic == :order
 
+fn watch() {
+  needle.forget_news()
+  replay.toggle()
+}
+
 pub view BackNotes() {
   has_no_strands = cloth.sampler.strands().is_empty()
 
-  <h2>"The other village"</h2>
+  <header>
+    <h2>"The other village"</h2>
+    <button class="ghost small" disabled={has_no_strands} on.click={watch()}>
+      if replay.is_playing {
+        <Icon name={icons.square}/>"Stop"
+      } else {
+        <Icon name={icons.play}/>"Replay"
+      }
+    </button>
+  </header>
   <Census/>
   <div class="restitch">
     <p>"The same front can hide a very different back. Try it in another order."</p>

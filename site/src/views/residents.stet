@@ -1,12 +1,12 @@
 // The figures for the back of the cloth, and who lives where.
-import ../cloth
+import ../replay
 import ../rules/roads
 import ../settlement { Home }
 import ../words
 import ./moth { Moth }
 
 pub view Census() {
-  strands = cloth.sampler.strands()
+  strands = replay.shown.strands()
 
   <dl class="census">
     <div><dt>"Roads"</dt><dd>{strands.size}</dd></div>
