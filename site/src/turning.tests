@@ -55,3 +55,15 @@ test "keys choose motifs and undo" {
 
   expect plan_in(tab) == "pond C3 windmill D3"
 }
+
+test "someone at the keyboard can look at the back, and go on from the same plot" {
+  tab = open_village("")
+  tab.set_reduced_motion(each(false, true))
+  tab.focus("C3, bare")
+  for key in ["enter", "t", "enter", "t", "right", "enter"] {
+    tab.press(key)
+    wait(1s)
+  }
+
+  expect plan_in(tab) == "cottage C3 D3"
+}

@@ -1,7 +1,11 @@
 // A button lies over each plot. Tab stops at just one of them, and the arrow keys reach the rest.
 import ../cloth
+import ../hoop
 import ../needle
 import ../rules/plots { Plot }
+
+// This is how long the turn takes in stage.css.
+const turning_time = 800ms
 
 table step_for(key: Str) -> (Int, Int)? {
   "ArrowLeft"  => (-1, 0)
@@ -19,6 +23,16 @@ fn move_focus(from: Plot, event: KeyEvent) {
 
 pub view PlotButtons() {
   var tab_stop = Plot { column: 4, row: 3 }
+  var keeps_focus = false
+
+  // Turning the hoop takes the focus away, so it's given back once the front is showing again.
+  task restore_focus {
+    run while not hoop.is_turned
+
+    if not @keeps_focus { return }
+    await sleep(turning_time)
+    Window.focus("plot-{@tab_stop.name()}")
+  }
 
   <div class="plots" class.unpicking={needle.tool == :unpick} role="group" aria-label="Plots">
     for plot in plots.all key plot.name() {
@@ -35,10 +49,13 @@ pub view PlotButtons() {
         on.pointerenter={needle.point_at(plot)}
         on.pointerleave={needle.leave(plot)}
         on.focus={
-          @tab_stop = plot
+          (@tab_stop, @keeps_focus) = (plot, true)
           needle.point_at(plot)
         }
-        on.blur={needle.leave(plot)}
+        on.blur={
+          @keeps_focus = hoop.is_turned
+          needle.leave(plot)
+        }
         on.keydown={move_focus(plot, event)}
       ></button>
     }
