@@ -1,4 +1,5 @@
 // The kinds of moth that the player has seen, on this cloth or any earlier one.
+import json { Json }
 import storage
 import widgets/toasts
 import ./hoop
@@ -8,9 +9,11 @@ import ./settlement
 // A moth has to land before it counts.
 const landing_time = 1.5s
 
-live names = storage.slot("moth-book", List<Text>())
+data Book is Json { seen: List<Species> = [] }
 
-pub live seen = Species.all.filter(kind => @names.value.has(kind.name))
+live book = storage.slot("moth-book", Book {})
+
+pub live seen = Species.all.filter(kind => @book.value.seen.has(kind))
 
 live newcomers = Species.all.filter(kind => {
   not @seen.has(kind) and settlement.homes.any(home => home.species == kind)
@@ -23,5 +26,5 @@ task note_newcomers {
   await sleep(landing_time)
   kinds = @newcomers
   toasts.show("New in your moth book: {kinds.map(kind => kind.label).join(", ")}")
-  @names.change(known => known.append(kinds.map(kind => Text(kind.name))))
+  @book.change(it => it.seen.extend(kinds))
 }

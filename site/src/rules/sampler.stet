@@ -32,9 +32,19 @@ pub fn Sampler.of(placements: [Placement]) -> Sampler {
   sampler
 }
 
-pub fn Sampler.thread(self, dye: Dye) -> read Thread { @threads[Int(dye)] }
+pub fn Sampler.thread(self, dye: Dye) -> read Thread {
+  claim result.stops == @placements.filter(placed => placed.motif.dye == dye)
 
-pub fn Sampler.strands(self) -> List<Strand> { @threads.flat_map(thread => thread.strands()) }
+  @threads[Int(dye)]
+}
+
+pub fn Sampler.strands(self) -> List<Strand> {
+  claim every strand: Strand {
+    result.has(strand) == Dye.all.any(dye => @thread(dye).strands().has(strand))
+  }
+
+  Dye.all.flat_map(dye => @thread(dye).strands())
+}
 
 pub fn Sampler.motif_at(self, plot: Plot) -> Motif? {
   @placements.first_where(placed => placed.plot == plot)?.motif

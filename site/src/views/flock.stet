@@ -54,7 +54,7 @@ pub view Flock() {
 }
 
 view Resident(turn: Int) {
-  home = settlement.homes.get(turn)
+  home: read Home? = settlement.homes.get(turn)
   perch = home?.perch else on_rim(turn)
 
   <div
