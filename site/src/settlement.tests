@@ -64,3 +64,9 @@ test "picking a resident lights up its home, until a thread is carried through i
   expect tab.count(css(".visited")) == 0
   expect tab.texts(css(".residents .area")) == ["16.0 cm²", "3.0 cm²", "2.0 cm²"]
 }
+
+test "an area is rounded to the nearest tenth, and a road that meets a wall adds no side" {
+  // The triangle is 4 cm wide and 1⅓ cm high, and the lane ends in the middle of its base.
+  tab = open_back("hedge B6 G6 pond C6 F4 wheat E6 B4 lane D8 D6")
+  expect tab.texts(css(".residents li")) == ["Muslin 3 sides 2.7 cm²"]
+}

@@ -101,3 +101,12 @@ test "a tab that slept through another's stitch doesn't erase it" {
   tab.click("C3, bare")
   expect plan_in(tab) == "pond D4 cottage C3"
 }
+
+test "a cottage's roof reaches out when another is stitched beside it" {
+  tab = open_village("cottage D4")
+  roof = css(".motif[transform='translate(-55,-55)'] .shade-middling .over")
+  end_of_ridge = "M50 -30m"
+  expect tab.attribute(roof, "d")?.contains(end_of_ridge) == false
+  tab.click("E4, bare")
+  expect tab.attribute(roof, "d")?.contains(end_of_ridge) == true
+}
