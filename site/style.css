@@ -47,4 +47,11 @@ h1, h2, h3 { font-family: var(--font-heading); }
 .dye-brown { --dark: #4a2f1d; --middling: #976b45; --pale: #d5b78f; }
 
 /* What moves is drawn on a layer of its own, so that the thousands of crosses aren't repainted. */
-.overlay { position: absolute; inset: 0; width: 100%; height: 100%; pointer-events: none; will-change: transform; }
+.overlay {
+  position: absolute;
+  inset: 0;
+  width: 100%;
+  height: 100%;
+  pointer-events: none;
+  will-change: transform;
+}

@@ -9,4 +9,11 @@
 .over { stroke: color-mix(in oklab, var(--floss), white 5%); }
 
 .swatch .embroidery { stroke-width: 5; }
-.swatch { flex: none; width: var(--swatch, 2.75rem); height: auto; border-radius: 0.4rem; background: #faf5e7; }
+
+.swatch {
+  flex: none;
+  width: var(--swatch, 2.75rem);
+  height: auto;
+  border-radius: 0.4rem;
+  background: #faf5e7;
+}

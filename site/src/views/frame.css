@@ -19,4 +19,8 @@
 .grain { stroke: #5a320c38; stroke-width: 1.6; }
 .sheen { stroke: #ffffff2b; stroke-width: 5; }
 
-.clasp { fill: var(--brass); stroke: color-mix(in oklab, var(--brass), black 30%); stroke-width: 2; }
+.clasp {
+  fill: var(--brass);
+  stroke: color-mix(in oklab, var(--brass), black 30%);
+  stroke-width: 2;
+}

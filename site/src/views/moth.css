@@ -1,10 +1,25 @@
-.moth { display: block; flex: none; width: var(--moth, 100%); height: auto; overflow: visible; stroke-linecap: round; stroke-linejoin: round; }
+.moth {
+  display: block;
+  flex: none;
+  width: var(--moth, 100%);
+  height: auto;
+  overflow: visible;
+  stroke-linecap: round;
+  stroke-linejoin: round;
+}
 
 [data-species="muslin"] { --fore: #f3ead8; --hind: #d9c9ae; --mark: #5c4a3d; --body: #b79b74; }
 [data-species="emperor"] { --fore: #b99ad0; --hind: #f0a552; --mark: #3a2150; --body: #7c5a96; }
 [data-species="pygmy"] { --fore: #c3c9d8; --hind: #8d93ad; --mark: #6a3f8f; --body: #e08a3c; }
 [data-species="lace_border"] { --fore: #ffffff; --hind: #fbe4ec; --mark: #c98ba2; --body: #dcc5cd; }
-[data-species="garden_tiger"] { --fore: #7a4a2c; --hind: #f4742b; --mark: #fff1d6; --body: #c4502a; }
+
+[data-species="garden_tiger"] {
+  --fore: #7a4a2c;
+  --hind: #f4742b;
+  --mark: #fff1d6;
+  --body: #c4502a;
+}
+
 [data-species="cinnabar"] { --fore: #55505e; --hind: #f0404a; --mark: #ff5a5f; --body: #37333f; }
 [data-species="china_mark"] { --fore: #e6f3fb; --hind: #9ccaec; --mark: #2f62a8; --body: #6d9bd0; }
 [data-species="emerald"] { --fore: #7fd6a4; --hind: #55b887; --mark: #effff3; --body: #d3efd4; }

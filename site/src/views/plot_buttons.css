@@ -6,7 +6,15 @@
   grid-template: repeat(8, minmax(0, 1fr)) / repeat(8, minmax(0, 1fr));
 }
 
-button { min-width: 0; min-height: 0; padding: 0; border-radius: 12%; cursor: pointer; touch-action: manipulation; }
+button {
+  min-width: 0;
+  min-height: 0;
+  padding: 0;
+  border-radius: 12%;
+  cursor: pointer;
+  touch-action: manipulation;
+}
+
 button.taken, .unpicking button { cursor: default; }
 .unpicking button.taken { cursor: pointer; border: 1px dashed #a63a2b66; }
 

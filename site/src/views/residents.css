@@ -6,9 +6,23 @@ dt { color: var(--muted-foreground); font-weight: 400; }
 .residents { --moth: 2.7rem; margin: 0; padding: 0; list-style: none; }
 li { margin: 0; }
 
-button { display: flex; align-items: center; gap: 0.7rem; width: 100%; padding: 0.35rem 0.5rem; border-radius: 0.5rem; text-align: start; outline-offset: -2px; }
+button {
+  display: flex;
+  align-items: center;
+  gap: 0.7rem;
+  width: 100%;
+  padding: 0.35rem 0.5rem;
+  border-radius: 0.5rem;
+  text-align: start;
+  outline-offset: -2px;
+}
+
 button:hover { background: var(--card); }
-button[aria-pressed="true"] { background: var(--card); box-shadow: inset 0 0 0 1px var(--highlight); }
+
+button[aria-pressed="true"] {
+  background: var(--card);
+  box-shadow: inset 0 0 0 1px var(--highlight);
+}
 
 .name { display: grid; flex: 1; }
 b { font: 600 1rem var(--font-heading); }

@@ -1,6 +1,13 @@
 .stand { margin-top: 2.5%; perspective: 2400px; }
 
-.hoop { --turn: 0s; position: relative; aspect-ratio: 1; transform-style: preserve-3d; transition: transform var(--turn) ease-in-out; }
+.hoop {
+  --turn: 0s;
+  position: relative;
+  aspect-ratio: 1;
+  transform-style: preserve-3d;
+  transition: transform var(--turn) ease-in-out;
+}
+
 .hoop.turned { transform: rotateY(180deg); }
 
 @media (prefers-reduced-motion: no-preference) {

@@ -7,7 +7,12 @@ polyline, .tangle { fill: none; stroke-linecap: round; stroke-linejoin: round; }
 .tangle { stroke: #efe6cf; stroke-width: 1.4; opacity: 0.6; }
 
 @media (prefers-reduced-motion: no-preference) {
-  .glowworm { stroke: #fff7c9; stroke-width: 11; stroke-dasharray: 0 2; animation: walk linear infinite; }
+  .glowworm {
+    stroke: #fff7c9;
+    stroke-width: 11;
+    stroke-dasharray: 0 2;
+    animation: walk linear infinite;
+  }
 }
 
 @keyframes walk {

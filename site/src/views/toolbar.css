@@ -1,7 +1,17 @@
-.toolbar { display: flex; flex-wrap: wrap; justify-content: center; align-items: center; gap: 0.5rem; }
+.toolbar {
+  display: flex;
+  flex-wrap: wrap;
+  justify-content: center;
+  align-items: center;
+  gap: 0.5rem;
+}
 
 button:not(.primary, .ghost) { border: 1px solid var(--border); }
-button[aria-pressed="true"] { border-color: var(--highlight); box-shadow: 0 0 0 2px var(--highlight); }
+
+button[aria-pressed="true"] {
+  border-color: var(--highlight);
+  box-shadow: 0 0 0 2px var(--highlight);
+}
 
 @media (width < 68rem) {
   .toolbar { gap: 0.3rem; }

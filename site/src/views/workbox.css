@@ -1,4 +1,10 @@
-.workbox { display: grid; gap: clamp(0.5rem, 2.2dvh, 1.4rem); margin: 0; padding: 0; list-style: none; }
+.workbox {
+  display: grid;
+  gap: clamp(0.5rem, 2.2dvh, 1.4rem);
+  margin: 0;
+  padding: 0;
+  list-style: none;
+}
 
 .skein { display: grid; grid-template-columns: 1fr 1fr; gap: 0.35rem 0.4rem; margin: 0; }
 
