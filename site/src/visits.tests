@@ -23,3 +23,11 @@ pub fn remark(tab: BrowserTab) -> Text { tab.texts(css(".remark")).join("") }
 pub fn skein(tab: BrowserTab, dye: Str) -> Text {
   tab.texts(css(".skein.dye-{dye} small")).join("")
 }
+
+// An attribute of each match for a selector such as ".back .knot". The matches must be siblings.
+pub fn attributes(tab: BrowserTab, selector: Str, name: Str) -> List<Text> {
+  own = selector.cut_last(' ').1 else selector
+  List.filled_by(tab.count(css(selector)), i => {
+    tab.attribute(css("{selector}:nth-child({i + 1} of {own})"), name) else panic("it has no {name}")
+  })
+}
