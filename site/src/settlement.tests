@@ -70,3 +70,9 @@ test "an area is rounded to the nearest tenth, and a road that meets a wall adds
   tab = open_back("hedge B6 G6 pond C6 F4 wheat E6 B4 lane D8 D6")
   expect tab.texts(css(".residents li")) == ["Muslin 3 sides 2.7 cm²"]
 }
+
+test "a blue ring still brings a China-mark when red runs along its base too" {
+  tab = open_back("pond C3 E5 C5 E3 cottage B5 F5")
+  expect tab.texts(css(".residents li")) == ["China-mark 3 sides 4.0 cm²"]
+  expect tab.name_of(css(".walls")) == "red, blue"
+}

@@ -2,8 +2,15 @@
 // error there would open a gap in a wall. So points are kept as fractions.
 import ./plots { Plot }
 
+// A crossing's scale is the sum of two offsets, and each of those is the sum of two products.
+const last_line = plots.plots_across - 1
+const max_scale = 4 * last_line * last_line
+
+type Scale = Int where 1 <= it <= max_scale
+type Scaled = Int where 0 <= it <= last_line * max_scale
+
 // The place (x / scale, y / scale), in plots. It's in lowest terms, so equal places are `==`.
-pub type Point { x: Int, y: Int, scale: Int }
+pub type Point { x: Scaled, y: Scaled, scale: Scale }
 
 pub fn Point.of(plot: Plot) -> Point { Point { x: plot.column, y: plot.row, scale: 1 } }
 

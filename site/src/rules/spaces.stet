@@ -30,6 +30,21 @@ pub spec fn is_enclosed(corners: [Point], strands: [Strand]) -> Bool {
   }
 }
 
+// Each side is listed with every color that runs along it, and with no other.
+pub spec fn has_true_colors(space: Space, strands: [Strand]) -> Bool {
+  space.walls.size == space.corners.size and every i, dyes in space.walls {
+    are_dyes_along(dyes, space.corners[i], space.corners[(i + 1) % space.corners.size], strands)
+  }
+}
+
+spec fn are_dyes_along(dyes: [Dye], from: Point, to: Point, strands: [Strand]) -> Bool {
+  every dye: Dye {
+    dyes.has(dye) == any strand in strands {
+      strand.dye == dye and passes_through(strand, from) and passes_through(strand, to)
+    }
+  }
+}
+
 pub spec fn has_no_knot(corners: [Point], sampler: Sampler) -> Bool {
   every placed in sampler.placements { not Point.of(placed.plot).is_inside(corners) }
 }
@@ -38,6 +53,8 @@ pub fn survey(sampler: Sampler) -> Survey {
   claim every space in result.empty {
     is_enclosed(space.corners, sampler.strands()) and has_no_knot(space.corners, sampler)
   }
+
+  claim every space in result.empty { has_true_colors(space, sampler.strands()) }
 
   strands = sampler.strands()
   outlines = roads.outlines(strands)
@@ -56,6 +73,7 @@ fn is_cluttered(corners: [Point], sampler: Sampler) -> Bool {
 
 fn enclose(corners: [Point], strands: [Strand]) -> Space {
   claim result.corners == corners and is_enclosed(corners, strands)
+  claim has_true_colors(result, strands)
 
   walls = points.sides(corners).map(((from, to)) => dyes_along(from, to, strands))
   if walls.any(dyes => dyes.is_empty()) { panic("an outline has left the strands") }
@@ -63,6 +81,8 @@ fn enclose(corners: [Point], strands: [Strand]) -> Space {
 }
 
 fn dyes_along(from: Point, to: Point, strands: [Strand]) -> List<Dye> {
+  claim are_dyes_along(result, from, to, strands)
+
   strands.filter(it => passes_through(it, from) and passes_through(it, to)).map(it => it.dye)
 }
 
@@ -70,6 +90,16 @@ pub fn Space.dyes(self) -> List<Dye> { Dye.all.filter(dye => @walls.any(wall => 
 
 // A color that runs the whole way round, if there is one.
 pub fn Space.ringing_dye(self) -> Dye? {
+  claim if result is some(dye) {
+    every wall in @walls { wall.has(dye) }
+  }
+
+  claim if result is none {
+    every dye: Dye {
+      any wall in @walls { not wall.has(dye) }
+    }
+  }
+
   Dye.all.first_where(dye => @walls.all(wall => wall.has(dye)))
 }
 

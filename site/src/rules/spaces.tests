@@ -46,3 +46,16 @@ test "three strands that cross at one place make one tangle and no space" {
   expect surveyed(plan) == ([], 0)
   expect roads.tangles(stitched(plan).strands()).size == 1
 }
+
+test "a wall has every color that runs along it, whichever is first in the workbox" {
+  (plan, ring) =
+    each(("pond C3 E5 C5 E3 cottage B5 F5", Dye.blue), ("cottage C3 E5 C5 E3 pond B5 F5", Dye.red))
+  expect surveyed(plan) == ([400], 0)
+  space = survey(stitched(plan)).empty[0]
+  expect space.ringing_dye() == ring and space.dyes() == [:red, :blue]
+  expect space.walls.count(wall => wall == [:red, :blue]) == 1
+}
+
+test "a color that only touches a corner isn't in the walls" {
+  expect survey(stitched("pond C3 E5 C5 E3 cottage C4 C6")).empty.map(it => it.dyes()) == [[:blue]]
+}
