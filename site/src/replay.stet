@@ -1,6 +1,7 @@
 // Plays back the growth of the moths' village, a motif at a time. The work itself isn't changed.
 import ./cloth
 import ./hoop
+import ./rules/restitching { first_motifs }
 import ./rules/sampler { Sampler }
 
 const time_per_motif = 450ms
@@ -35,8 +36,4 @@ task forget {
   run while @subject is not none and not @is_playing
 
   @subject = none
-}
-
-fn first_motifs(sampler: Sampler, size: Int) -> Sampler {
-  Sampler.of(sampler.placements[..size]) catch _ { panic("these have been stitched before") }
 }

@@ -28,6 +28,7 @@ pub fn skein(tab: BrowserTab, dye: Str) -> Text {
 pub fn attributes(tab: BrowserTab, selector: Str, name: Str) -> List<Text> {
   own = selector.cut_last(' ').1 else selector
   List.filled_by(tab.count(css(selector)), i => {
-    tab.attribute(css("{selector}:nth-child({i + 1} of {own})"), name) else panic("it has no {name}")
+    tab.attribute(css("{selector}:nth-child({i + 1} of {own})"), name)
+      else panic("it has no {name}")
   })
 }

@@ -3,17 +3,31 @@
 import random
 import ./motifs { Dye }
 import ./plots { Plot }
-import ./sampler { Sampler }
+import ./sampler { Sampler, beginning_fits, fit_skein, remainder_fits }
 
 const swaps_per_motif = 4
 
 // Takes a motif out. Its thread then runs straight from the motif before it to the one after.
 pub fn without(sampler: Sampler, plot: Plot) -> Sampler {
   claim result.placements == sampler.placements.filter(placed => placed.plot != plot)
+  claim never panics
 
-  Sampler.of(sampler.placements.filter(placed => placed.plot != plot)) catch _ {
-    panic("a straight carry is never longer than a detour")
-  }
+  kept = sampler.placements.filter(placed => placed.plot != plot)
+
+  // A straight carry is never longer than a detour.
+  prove every dye: Dye { fit_skein(kept, dye) } by { remainder_fits(sampler.placements, plot, dye) }
+  Sampler.of(kept) catch _ { never }
+}
+
+// The work as it was after this many motifs.
+pub fn first_motifs(sampler: Sampler, size: Size) -> Sampler {
+  require size <= sampler.placements.size
+  claim result.placements == sampler.placements[..size]
+  claim never panics
+
+  kept = sampler.placements[..size]
+  prove every dye: Dye { fit_skein(kept, dye) } by { beginning_fits(sampler.placements, size, dye) }
+  Sampler.of(kept) catch _ { never }
 }
 
 // Gives one motif another turn in the order. It fails if a skein is too short for the new route.
@@ -21,6 +35,11 @@ pub fn moved(sampler: Sampler, from: Size, to: Size) -> Sampler {
   require from < sampler.placements.size and to < sampler.placements.size
   claim if succeeds { is_permutation(result.placements, sampler.placements) }
   claim if succeeds { result.placements[to] == sampler.placements[from] }
+  claim if succeeds {
+    result.placements.without(to) == sampler.placements.without(from)
+  }
+
+  claim succeeds or fails :too_little_thread(_)
 
   var order = sampler.placements
   placed = order.remove(from)

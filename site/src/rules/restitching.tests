@@ -38,3 +38,11 @@ test "tidying takes the zigzag out of a row" {
 test "a bare cloth can be shuffled and tidied" {
   expect tidied(shuffled(Sampler(), 1)) == Sampler()
 }
+
+test "a motif can be unpicked from a skein that's used to its last millimeter" {
+  sampler = stitched("chapel A3 B3 C3 D3 E3 F3 G3 H3 H4 G4 F4 D4")
+
+  // Each gives back its 80 mm. An end saves a carry too, and a corner saves part of one.
+  left = ["A3", "D3", "H3", "D4"].map(name => without(sampler, plot(name)).thread(:red).left_mm)
+  expect left == [100, 80, 91, 120]
+}

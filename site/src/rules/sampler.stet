@@ -22,12 +22,29 @@ pub fn Sampler.new() -> Sampler {
   Sampler { placements: [], threads: List.filled(Dye.all.size, Thread()) }
 }
 
+pub spec fn have_own_plots(placements: [Placement]) -> Bool {
+  placements.all_distinct(placed => placed.plot)
+    and placements.all(placed => placed.plot.is_in_hoop())
+}
+
+pub spec fn fit_skein(placements: [Placement], dye: Dye) -> Bool {
+  threads.length_through(placements.filter(placed => placed.motif.dye == dye)) <= threads.skein_mm
+}
+
 // Stitches these in order on a fresh cloth.
 pub fn Sampler.of(placements: [Placement]) -> Sampler {
   claim if succeeds { result.placements == placements }
+  claim succeeds == (have_own_plots(placements) and every dye: Dye { fit_skein(placements, dye) })
+  claim if fails and have_own_plots(placements) { fails :too_little_thread(_) }
+  claim never panics
 
   var sampler = Sampler()
-  for next in placements { sampler.stitch(next) }
+  for at, next in placements {
+    invariant sampler.placements == placements[..at]
+
+    proof beginning_fits(placements, at + 1, next.motif.dye)
+    sampler.stitch(next)
+  }
 
   sampler
 }
@@ -69,4 +86,34 @@ pub fn Sampler.stitch(edit self, next: Placement) {
   if @refusal_of(next) is some(refusal) { fail refusal }
   @threads[Int(next.motif.dye)].stitch(next)
   @placements.push(next)
+}
+
+pub proof fn beginning_fits(placements: [Placement], size: Int, dye: Dye) {
+  require 0 <= size <= placements.size
+  claim if fit_skein(placements, dye) { fit_skein(placements[..size], dye) }
+
+  (beginning, rest) = (placements[..size], placements[size..])
+  filter_join(beginning, rest, placed => placed.motif.dye == dye)
+  threads.stopping_early_takes_no_more(
+    beginning.filter(placed => placed.motif.dye == dye),
+    rest.filter(placed => placed.motif.dye == dye),
+  )
+}
+
+pub proof fn remainder_fits(placements: [Placement], unpicked: Plot, dye: Dye) {
+  spec kept = placements.filter(placed => placed.plot != unpicked)
+  claim if fit_skein(placements, dye) { fit_skein(kept, dye) }
+
+  filters_commute(placements, unpicked, dye)
+  stops = placements.filter(placed => placed.motif.dye == dye)
+  threads.skipping_takes_no_more(stops, unpicked, unpicked)
+}
+
+proof fn filters_commute(placements: [Placement], unpicked: Plot, dye: Dye) {
+  claim placements.filter(it => it.plot != unpicked).filter(it => it.motif.dye == dye)
+    == placements.filter(it => it.motif.dye == dye).filter(it => it.plot != unpicked)
+
+  if placements.size > 0 {
+    filters_commute(placements[..placements.size - 1], unpicked, dye)
+  }
 }

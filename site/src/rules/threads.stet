@@ -59,3 +59,27 @@ pub fn Thread.strands(self) -> List<Strand> {
     Strand { dye: @stops[i].motif.dye, from: @stops[i].plot, to: @stops[i + 1].plot }
   })
 }
+
+pub proof fn stopping_early_takes_no_more(stops: [Placement], rest: [Placement]) {
+  claim length_through(stops) <= length_through(stops + rest)
+
+  if rest.size > 0 { stopping_early_takes_no_more(stops, rest[..rest.size - 1]) }
+}
+
+// The second claim is for the induction: it takes no more to go on to any other plot, either.
+pub proof fn skipping_takes_no_more(stops: [Placement], skipped: Plot, onward: Plot) {
+  spec kept = stops.filter(stop => stop.plot != skipped)
+  claim length_through(kept) <= length_through(stops)
+  claim length_to(kept, onward) <= length_to(stops, onward)
+
+  if stops.last() is some(last) {
+    skipping_takes_no_more(stops[..stops.size - 1], skipped, last.plot)
+    if kept.last() is some(previous) {
+      plots.detour_is_no_shorter(previous.plot, last.plot, onward)
+    }
+  }
+}
+
+spec fn length_to(stops: [Placement], plot: Plot) -> Int {
+  length_through(stops) + if stops.last() is some(last) { carry_mm(last.plot, plot) } else { 0 }
+}
