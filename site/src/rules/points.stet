@@ -2,6 +2,8 @@
 // error there would open a gap in a wall. So points are kept as fractions.
 import ./plots { Plot }
 
+part proofs/crossings
+
 // A crossing's scale is the sum of two offsets, and each of those is the sum of two products.
 const last_line = plots.plots_across - 1
 const max_scale = 4 * last_line * last_line
@@ -11,6 +13,37 @@ type Scaled = Int where 0 <= it <= last_line * max_scale
 
 // The place (x / scale, y / scale), in plots. It's in lowest terms, so equal places are `==`.
 pub type Point { x: Scaled, y: Scaled, scale: Scale }
+  claim every factor in 2..=@scale { not divides_all(factor, @x, @y, @scale) }
+
+spec fn divides_all(factor: Int, x: Int, y: Int, scale: Int) -> Bool {
+  factor > 0 and x % factor == 0 and y % factor == 0 and scale % factor == 0
+}
+
+fn in_lowest_terms(x: Scaled, y: Scaled, scale: Scale) -> Point {
+  claim result.x * scale == x * result.scale and result.y * scale == y * result.scale
+  claim never panics
+
+  common = x.gcd(y).gcd(scale)
+  prove divides_all(common, x, y, scale) by {
+    if x.gcd(y) > 0 {
+      divisor_of_divisor(x, x.gcd(y), common)
+      divisor_of_divisor(y, x.gcd(y), common)
+    }
+  }
+
+  prove every factor in 2..=scale / common {
+    not divides_all(factor, x / common, y / common, scale / common)
+  } by {
+    factors_multiply(x, common, factor)
+    factors_multiply(y, common, factor)
+    factors_multiply(scale, common, factor)
+    prove x.gcd(y) % (common * factor) == 0
+    prove common % (common * factor) == 0
+    prove common < common * factor
+  }
+
+  Point { x: x / common, y: y / common, scale: scale / common }
+}
 
 pub fn Point.of(plot: Plot) -> Point { Point { x: plot.column, y: plot.row, scale: 1 } }
 
@@ -36,22 +69,55 @@ pub fn Point.is_between(self, a: Point, b: Point) -> Bool {
     and @side_of(a, b) == 0
 }
 
+pub spec fn are_parallel(a: Plot, b: Plot, c: Plot, d: Plot) -> Bool {
+  (b.column - a.column) * (d.row - c.row) == (b.row - a.row) * (d.column - c.column)
+}
+
+pub spec fn is_partway(point: Point, a: Point, b: Point) -> Bool {
+  point.is_between(a, b) and point != a and point != b
+}
+
+pub spec fn is_crossing(point: Point, a: Plot, b: Plot, c: Plot, d: Plot) -> Bool {
+  opaque
+  is_partway(point, Point.of(a), Point.of(b))
+    and is_partway(point, Point.of(c), Point.of(d))
+    and not are_parallel(a, b, c, d)
+}
+
 // Where the run from a to b passes from one side of the run from c to d to its other side. Runs
 // that only touch have no crossing.
 pub fn crossing(a: Plot, b: Plot, c: Plot, d: Plot) -> Point? {
+  claim every point: Point { (result == point) == is_crossing(point, a, b, c, d) } by {
+    crossing_divides_by_offsets(point, a, b, c, d)
+    if result is some(found) {
+      one_point_divides(found, point, a, b, offset(b, c, d), -offset(a, c, d))
+    }
+  }
+
+  claim never panics
+
   (before, after) = (offset(a, c, d), offset(b, c, d))
   if before * after >= 0 or offset(c, a, b) * offset(d, a, b) >= 0 { return none }
 
   // The crossing divides the run in proportion to how far its ends are from the other.
-  x = a.column * after.abs() + b.column * before.abs()
-  y = a.row * after.abs() + b.row * before.abs()
-  scale = before.abs() + after.abs()
-  common = x.gcd(y).gcd(scale)
-  Point { x: x / common, y: y / common, scale: scale / common }
+  found = balance_point(a, b, after.abs(), before.abs())
+  proof sign_of_product(before, after)
+  prove balances(found, a, b, after, -before)
+  found
+}
+
+fn balance_point(a: Plot, b: Plot, at_a: Scale, at_b: Scale) -> Point {
+  proved require at_a + at_b <= max_scale
+  claim balances(result, a, b, at_a, at_b) and balances(result, a, b, -at_a, -at_b)
+  claim never panics
+
+  in_lowest_terms(a.column * at_a + b.column * at_b, a.row * at_a + b.row * at_b, at_a + at_b)
 }
 
 // A multiple of the plot's distance from the line through a and b, which is negative on one side.
 fn offset(plot: Plot, a: Plot, b: Plot) -> Int {
+  claim result.abs() <= max_scale / 2
+
   (b.column - a.column) * (plot.row - a.row) - (b.row - a.row) * (plot.column - a.column)
 }
 

@@ -24,6 +24,19 @@ test "a crossing is on both runs" (a: Plot, b: Plot, c: Plot, d: Plot) {
   expect point.is_between(Point.of(a), Point.of(b)) and point.is_between(Point.of(c), Point.of(d))
 }
 
+test "a run passes through just the plots that equal steps along it land on" {
+  for from in plots.all {
+    for to in plots.all {
+      (right, lower) = (to.column - from.column, to.row - from.row)
+      steps = max(right.gcd(lower), 1)
+      landings = List.filled_by(steps + 1, i => from.step(i * right / steps, i * lower / steps))
+      for other in plots.all {
+        expect Point.of(other).is_between(Point.of(from), Point.of(to)) == landings.has(other)
+      }
+    }
+  }
+}
+
 test "the inside of a notched outline leaves out the notch and the outline" {
   corners = outline("B2 D4 F2 F5 B5")
   inside = plots.all.filter(it => Point.of(it).is_inside(corners))

@@ -5,11 +5,31 @@ import ./threads { Strand }
 // For each junction, the next junction along each road that leaves it, in clockwise order.
 type RoadMap = Map<Point, List<Point>>
 
+spec fn cross_at(point: Point, a: Strand, b: Strand) -> Bool {
+  points.is_crossing(point, a.from, a.to, b.from, b.to)
+}
+
+spec fn is_tangle(point: Point, strands: [Strand]) -> Bool {
+  any later in 0..strands.size {
+    any earlier in 0..later { cross_at(point, strands[later], strands[earlier]) }
+  }
+}
+
 // The places where strands cross. Several strands that cross at one place make one tangle.
 pub fn tangles(strands: [Strand]) -> List<Point> {
+  claim every point: Point { result.has(point) == is_tangle(point, strands) }
+  claim result.all_distinct(it => it)
+
   var found = Set<Point>()
   for i, a in strands {
-    for b in strands[..i] {
+    invariant every point: Point { found.has(point) == is_tangle(point, strands[..i]) }
+
+    for j, b in strands[..i] {
+      invariant every point: Point {
+        found.has(point)
+          == (is_tangle(point, strands[..i]) or any k in 0..j { cross_at(point, a, strands[k]) })
+      }
+
       if points.crossing(a.from, a.to, b.from, b.to) is some(point) { found.add(point) }
     }
   }
