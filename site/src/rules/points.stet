@@ -121,15 +121,52 @@ fn offset(plot: Plot, a: Plot, b: Plot) -> Int {
   (b.column - a.column) * (plot.row - a.row) - (b.row - a.row) * (plot.column - a.column)
 }
 
+pub type Side = (Point, Point)
+
+pub spec fn next_round(i: Int, size: Int) -> Int {
+  if i + 1 == size { 0 } else { i + 1 }
+}
+
+pub spec fn sides_of(corners: [Point]) -> [Side] {
+  opaque
+
+  claim result.size == corners.size
+  claim every i in 0..corners.size {
+    result[i] == (corners[i], corners[next_round(i, corners.size)])
+  }
+
+  range_list(0, corners.size).map(i => (corners[i], corners[next_round(i, corners.size)]))
+}
+
 // Each corner of an outline with the one that follows it, all the way round.
-pub fn sides(corners: [Point]) -> List<(Point, Point)> {
+pub fn sides(corners: [Point]) -> List<Side> {
+  claim result == sides_of(corners)
+
   List.filled_by(corners.size, i => (corners[i], corners[(i + 1) % corners.size]))
+}
+
+// A ray from inside an outline crosses it an odd number of times.
+pub spec fn surrounds(outline: [Side], point: Point) -> Bool {
+  not outline.any(side => point.is_between(side.0, side.1))
+    and outline.count(side => passes_right_of(side, point)) % 2 == 1
+}
+
+// A side includes its upper end but not its lower one, so a ray through a corner counts once.
+spec fn passes_right_of(side: Side, point: Point) -> Bool {
+  (a, b) = side
+  down(point, a) <= 0 < down(point, b) and turn(a, b, point) > 0
+    or down(point, b) <= 0 < down(point, a) and turn(a, b, point) < 0
 }
 
 // A point on the outline itself isn't inside it.
 pub fn Point.is_inside(self, corners: [Point]) -> Bool {
+  claim result == surrounds(sides_of(corners), self)
+
   var is_inside = false
-  for (a, b) in sides(corners) {
+  for i, (a, b) in sides(corners) {
+    invariant is_inside
+      == (sides_of(corners)[..i].count(side => passes_right_of(side, self)) % 2 == 1)
+
     if @is_between(a, b) { return false }
     spans_row = (compare_rows(a, self) > 0) != (compare_rows(b, self) > 0)
     if spans_row and @side_of(a, b) == compare_rows(b, a) { is_inside = not is_inside }
@@ -149,10 +186,30 @@ pub fn count_bends(corners: [Point]) -> Int {
   bends
 }
 
+// Areas are added up in specks, and then rounded. A thousand specks make a square micrometer.
+const specks_per_unit = 1000
+const specks_per_plot = (plots.plot_mm * 1000).pow(2) * specks_per_unit
+
 // The area in square micrometers, which is negative if the outline runs counterclockwise. The unit
 // is far smaller than any sliver that strands can make, and far larger than the rounding error.
 pub fn signed_area(corners: [Point]) -> Int {
-  doubled = sides(corners).sum(((a, b)) => a.column() * b.row() - b.column() * a.row())
-  plot_width = F64(plots.plot_mm * 1000)
-  (doubled / 2.0 * plot_width * plot_width).round().to_int() else panic("the hoop isn't that large")
+  claim result == area_within(corners)
+
+  (sides(corners).sum(specks_swept) + specks_per_unit / 2).floor_div(specks_per_unit)
+}
+
+// The shoelace formula, to the nearest square micrometer.
+pub spec fn area_within(corners: [Point]) -> Int {
+  (sides_of(corners).sum(specks_swept) + specks_per_unit / 2).floor_div(specks_per_unit)
+}
+
+// The signed area of the triangle that a side makes with the place (0, 0).
+fn specks_swept(side: Side) -> Int {
+  // It's less than a speck from the exact area, which in plots is `doubled / 2 / scales`.
+  spec doubled = side.0.x * side.1.y - side.1.x * side.0.y
+  spec scales = side.0.scale * side.1.scale
+  claim (result * 2 * scales - doubled * specks_per_plot).abs() < 2 * scales
+
+  (a, b) = side
+  (a.x * b.y - b.x * a.y) * (specks_per_plot / 2) / (a.scale * b.scale)
 }

@@ -48,3 +48,24 @@ test "an outline has an area and a number of sides" {
   expect signed_area(outline("E6 E3 C3")) == -1200 * 1_000_000
   expect count_bends(outline("C3 D3 E3 E6")) == 3
 }
+
+test "an area is rounded to the nearest square micrometer, and there and back encloses none" {
+  // The triangle is 4 cm wide and 1⅓ cm high.
+  apex = crossing_of("C6 F4 E6 B4") else panic("they cross")
+  expect signed_area([apex, at("E6"), at("C6")]) == 266_666_667
+  expect signed_area([apex, at("C6"), at("D6")]) == -133_333_333
+  expect signed_area([apex, at("F4"), apex, at("B4")]) == 0
+}
+
+test "a triangle's area agrees with the plots in it and on it, by Pick's theorem" (
+  a: Plot,
+  b: Plot,
+  c: Plot,
+) {
+  corners = [Point.of(a), Point.of(b), Point.of(c)]
+  if count_bends(corners) < 3 { return }
+  grid = List.filled_by(64, i => Point.of(Plot { column: i % 8, row: i / 8 }))
+  inside = grid.count(it => it.is_inside(corners))
+  on_outline = grid.count(it => sides(corners).any(((from, to)) => it.is_between(from, to)))
+  expect signed_area(corners).abs() == (2 * inside + on_outline - 2) * 200_000_000
+}

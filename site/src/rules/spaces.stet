@@ -55,6 +55,7 @@ pub fn survey(sampler: Sampler) -> Survey {
   }
 
   claim every space in result.empty { has_true_colors(space, sampler.strands()) }
+  claim every space in result.empty { space.area == points.area_within(space.corners) }
 
   strands = sampler.strands()
   outlines = roads.outlines(strands)
@@ -73,7 +74,7 @@ fn is_cluttered(corners: [Point], sampler: Sampler) -> Bool {
 
 fn enclose(corners: [Point], strands: [Strand]) -> Space {
   claim result.corners == corners and is_enclosed(corners, strands)
-  claim has_true_colors(result, strands)
+  claim has_true_colors(result, strands) and result.area == points.area_within(corners)
 
   walls = points.sides(corners).map(((from, to)) => dyes_along(from, to, strands))
   if walls.any(dyes => dyes.is_empty()) { panic("an outline has left the strands") }
