@@ -3,6 +3,7 @@
 import ./plots { Plot }
 
 part proofs/crossings
+part proofs/orders
 
 // A crossing's scale is the sum of two offsets, and each of those is the sum of two products.
 const last_line = plots.plots_across - 1
@@ -60,6 +61,23 @@ fn Point.side_of(self, a: Point, b: Point) -> Int {
   across = @x * (a.y * b.scale - b.y * a.scale)
   down = @y * (b.x * a.scale - a.x * b.scale)
   (across + down + @scale * (a.x * b.y - b.x * a.y)).sign()
+}
+
+// From left to right, and then from top to bottom.
+pub fn Point.comes_before(self, other: Point) -> Bool {
+  columns = compare_columns(self, other)
+  columns < 0 or columns == 0 and compare_rows(self, other) < 0
+}
+
+// Whether someone here would face a before b, if they began by facing left and turned clockwise.
+pub fn Point.sees_first(self, a: Point, b: Point) -> Bool {
+  is_early = @sees_in_half_a_turn(a)
+  if is_early == @sees_in_half_a_turn(b) { b.side_of(self, a) > 0 } else { is_early }
+}
+
+fn Point.sees_in_half_a_turn(self, other: Point) -> Bool {
+  rows = compare_rows(other, self)
+  rows < 0 or rows == 0 and compare_columns(other, self) > 0
 }
 
 // Whether this is on the straight run from a to b, which includes its ends.

@@ -1,0 +1,176 @@
+// Why points can be sorted along a strand, and round a junction.
+part of points
+
+proof fn distances_add_up(a: Point, b: Point, c: Point) {
+  claim if across(a, b) >= 0 and across(b, c) >= 0 {
+    across(a, c).sign() == (across(a, b) + across(b, c)).sign()
+  }
+
+  claim if down(a, b) > 0 and down(b, c) > 0 { down(a, c) > 0 }
+
+  prove across(a, c) * b.scale == across(a, b) * c.scale + across(b, c) * a.scale
+  prove down(a, c) * b.scale == down(a, b) * c.scale + down(b, c) * a.scale
+
+  sign_of_product(across(a, c), b.scale)
+  sign_of_product(across(a, b), c.scale)
+  sign_of_product(across(b, c), a.scale)
+  sign_of_product(down(a, c), b.scale)
+  sign_of_product(down(a, b), c.scale)
+  sign_of_product(down(b, c), a.scale)
+}
+
+pub proof fn one_comes_first(a: Point, b: Point) {
+  claim (a.comes_before(b) or b.comes_before(a)) == (a != b)
+  claim not (a.comes_before(b) and b.comes_before(a))
+
+  a_place_has_one_point(a, b)
+}
+
+pub proof fn order_is_consistent(a: Point, b: Point, c: Point) {
+  claim if a.comes_before(c) { a.comes_before(b) or b.comes_before(c) }
+
+  one_comes_first(a, b)
+  distances_add_up(b, a, c)
+}
+
+pub spec fn are_in_order(a: Point, middle: Point, b: Point) -> Bool {
+  not (middle.comes_before(a) and middle.comes_before(b))
+    and not (a.comes_before(middle) and b.comes_before(middle))
+}
+
+proof fn turn_by_directions(center: Point, a: Point, b: Point) {
+  spec cross = across(center, a) * down(center, b) - down(center, a) * across(center, b)
+  claim turn(center, a, b).sign() == cross.sign()
+
+  prove turn(center, a, b) * center.scale == cross
+  sign_of_product(turn(center, a, b), center.scale)
+}
+
+proof fn in_line_by_signs(center: Point, a: Point, b: Point) {
+  claim if turn(center, a, b) == 0 {
+    across(center, a).sign() * down(center, b).sign()
+      == down(center, a).sign() * across(center, b).sign()
+  }
+
+  turn_by_directions(center, a, b)
+  sign_of_product(across(center, a), down(center, b))
+  sign_of_product(down(center, a), across(center, b))
+}
+
+proof fn between_by_order(point: Point, a: Point, b: Point) {
+  claim point.is_between(a, b) == (turn(a, b, point) == 0 and are_in_order(a, point, b))
+
+  between_by_signs(point, a, b)
+  prove turn(a, b, point) == turn(point, a, b)
+  in_line_by_signs(point, a, b)
+}
+
+// This is Cramer's rule.
+proof fn one_line_through(from: Point, to: Point, a: Point, b: Point, c: Point) {
+  require from != to, turn(from, to, a) == 0, turn(from, to, b) == 0
+  claim if turn(from, to, c) == 0 { turn(a, b, c) == 0 }
+
+  (off_a, off_b, off_c) = (turn(from, to, a), turn(from, to, b), turn(from, to, c))
+  prove turn(a, b, c) * across(from, to)
+    == off_a * across(b, c) + off_b * across(c, a) + off_c * across(a, b)
+  prove turn(a, b, c) * down(from, to)
+    == off_a * down(b, c) + off_b * down(c, a) + off_c * down(a, b)
+  sign_of_product(turn(a, b, c), across(from, to))
+  sign_of_product(turn(a, b, c), down(from, to))
+  a_place_has_one_point(from, to)
+}
+
+pub proof fn run_includes_its_ends(a: Point, b: Point) {
+  claim a.is_between(a, b) and b.is_between(a, b)
+}
+
+pub proof fn stretch_of_a_run(from: Point, to: Point, a: Point, b: Point, point: Point) {
+  require a.is_between(from, to), b.is_between(from, to)
+  claim point.is_between(a, b) == (point.is_between(from, to) and are_in_order(a, point, b))
+
+  between_by_order(a, from, to)
+  between_by_order(b, from, to)
+  between_by_order(point, from, to)
+  between_by_order(point, a, b)
+  one_comes_first(point, a)
+  if a != b {
+    one_comes_first(a, from)
+    one_comes_first(b, from)
+    same_line(from, to, a, b, point)
+    order_is_consistent(point, a, from)
+    order_is_consistent(point, a, to)
+    order_is_consistent(point, b, from)
+    order_is_consistent(point, b, to)
+    order_is_consistent(from, a, point)
+    order_is_consistent(to, a, point)
+    order_is_consistent(from, b, point)
+    order_is_consistent(to, b, point)
+  }
+}
+
+proof fn same_line(from: Point, to: Point, a: Point, b: Point, point: Point) {
+  require from != to, a != b, turn(from, to, a) == 0, turn(from, to, b) == 0
+  claim (turn(from, to, point) == 0) == (turn(a, b, point) == 0)
+
+  one_line_through(from, to, a, b, point)
+  one_line_through(from, to, a, b, from)
+  one_line_through(from, to, a, b, to)
+  one_line_through(a, b, from, to, point)
+}
+
+pub proof fn sweep_is_consistent(center: Point, a: Point, b: Point, c: Point) {
+  require a != center, b != center, c != center
+  claim if center.sees_first(a, c) { center.sees_first(a, b) or center.sees_first(b, c) }
+
+  a_place_has_one_point(center, a)
+  a_place_has_one_point(center, b)
+  a_place_has_one_point(center, c)
+  turn_by_directions(center, a, b)
+  turn_by_directions(center, b, c)
+  turn_by_directions(center, a, c)
+  half_turn_is_consistent(direction(center, a), direction(center, b), direction(center, c))
+}
+
+spec data Direction { x: Int, y: Int }
+
+spec fn direction(from: Point, to: Point) -> Direction {
+  Direction { x: across(from, to), y: down(from, to) }
+}
+
+spec fn Direction.half(self) -> Int {
+  if @y == 0 { -@x.sign() } else { @y.sign() }
+}
+
+spec fn Direction.cross(self, other: Direction) -> Int { @x * other.y - @y * other.x }
+
+proof fn half_turn_is_consistent(a: Direction, b: Direction, c: Direction) {
+  claim if a.half() == b.half() and b.half() == c.half() and a.cross(c) > 0 {
+    a.cross(b) > 0 or b.cross(c) > 0
+  }
+
+  prove a.cross(c) * b.y == a.cross(b) * c.y + b.cross(c) * a.y
+
+  sign_of_product(a.cross(c), b.y)
+  sign_of_product(a.cross(b), c.y)
+  sign_of_product(b.cross(c), a.y)
+  sign_of_product(a.y, b.x)
+  sign_of_product(a.x, c.y)
+}
+
+pub proof fn only_one_direction_ties(center: Point, a: Point, b: Point) {
+  require a != center, b != center
+  claim (center.sees_first(a, b) or center.sees_first(b, a))
+    != (a.is_between(center, b) or b.is_between(center, a))
+  claim not (center.sees_first(a, b) and center.sees_first(b, a))
+
+  prove turn(center, a, b) == -turn(center, b, a)
+
+  between_by_order(a, center, b)
+  between_by_order(b, center, a)
+  one_comes_first(center, a)
+  one_comes_first(center, b)
+  one_comes_first(a, b)
+  order_is_consistent(a, b, center)
+  order_is_consistent(b, a, center)
+  in_line_by_signs(center, a, b)
+}
