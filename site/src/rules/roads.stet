@@ -1,8 +1,9 @@
 // The strands as a map of roads, with a junction wherever they cross, touch or end.
-import ./points { Point }
+import ./points { Point, Side, sides_of }
 import ./threads { Strand }
 
 part proofs/road_map
+part proofs/walks
 
 // For each junction, the next junction along each road that leaves it, in clockwise order.
 type RoadMap = Map<Point, List<Point>>
@@ -28,16 +29,53 @@ pub spec fn runs_along(strand: Strand, from: Point, to: Point) -> Bool {
   passes_through(strand, from) and passes_through(strand, to)
 }
 
+pub spec fn are_joined(from: Point, to: Point, strands: [Strand]) -> Bool {
+  any strand in strands { runs_along(strand, from, to) }
+}
+
 // A road is a stretch of a strand, from one junction to the very next.
 spec fn is_road(from: Point, to: Point, strands: [Strand]) -> Bool {
   opaque
   from != to
     and is_junction(from, strands)
     and is_junction(to, strands)
-    and strands.any(strand => runs_along(strand, from, to))
+    and are_joined(from, to, strands)
     and every point: Point {
       not (is_junction(point, strands) and points.is_partway(point, from, to))
     }
+}
+
+// Whether a point is strictly within the angle that's on the right of a walk round this corner.
+spec fn is_in_corner(point: Point, from: Point, corner: Point, to: Point) -> Bool {
+  (is_past_way_on, is_short_of_way_back) =
+    (corner.sees_first(to, point), corner.sees_first(point, from))
+  if corner.sees_first(to, from) {
+    is_past_way_on and is_short_of_way_back
+  } else {
+    is_past_way_on or is_short_of_way_back
+  }
+}
+
+// Two roads meet at this corner, and no strand leaves it between them.
+spec fn is_sharpest_turn(from: Point, corner: Point, to: Point, strands: [Strand]) -> Bool {
+  opaque
+  is_road(from, corner, strands) and is_road(corner, to, strands) and every point: Point {
+    if point != corner and are_joined(corner, point, strands) {
+      not is_in_corner(point, from, corner, to)
+    }
+  }
+}
+
+spec fn leads_on(side: Side, next: Side, strands: [Strand]) -> Bool {
+  side.1 == next.0 and is_sharpest_turn(side.0, side.1, next.1, strands)
+}
+
+// A walk that goes once round some roads, and has no strand coming off them on its right.
+pub spec fn is_circuit(sides: [Side], strands: [Strand]) -> Bool {
+  opaque
+  sides.size > 0 and sides.all_distinct(it => it) and every i, side in sides {
+    leads_on(side, sides[points.next_round(i, sides.size)], strands)
+  }
 }
 
 // The places where strands cross. Several strands that cross at one place make one tangle.
@@ -66,14 +104,21 @@ pub fn passes_through(strand: Strand, point: Point) -> Bool {
   point.is_between(Point.of(strand.from), Point.of(strand.to))
 }
 
+// A circuit that goes clockwise has its inside on the right, so no strand comes in off its roads.
+pub spec fn is_block(corners: [Point], strands: [Strand]) -> Bool {
+  is_circuit(sides_of(corners), strands) and points.area_within(corners) > 0
+}
+
 // The clockwise outline of every block of the map.
 pub fn outlines(strands: [Strand]) -> List<List<Point>> {
+  claim every corners in result { is_block(corners, strands) }
+
   map = road_map(strands)
   var walked = Set<(Point, Point)>(), found = List<List<Point>>()
   for start, exits in map {
     for exit in exits {
       if walked.has((start, exit)) { continue }
-      corners = walk_round(map, start, exit)
+      corners = walk_round(map, start, exit, proof_only(strands))
       for side in points.sides(corners) { walked.add(side) }
 
       // A walk round the outside of some roads goes counterclockwise, or encloses nothing.
@@ -85,30 +130,59 @@ pub fn outlines(strands: [Strand]) -> List<List<Point>> {
 }
 
 // Takes the sharpest right turn at every junction, until it's back on the road that it began on.
-fn walk_round(map: RoadMap, start: Point, exit: Point) -> List<Point> {
+fn walk_round(
+  map: RoadMap,
+  start: Point,
+  exit: Point,
+  strands: ProofOnly<List<Strand>>,
+) -> List<Point> {
+  proved require is_map_of(map, strands), is_road(start, exit, strands)
+  claim is_circuit(sides_of(result), strands) and sides_of(result).has((start, exit))
+  claim never panics
+  claim terminates
+
   var corners = List<Point>(), from = start, to = exit
+  spec var trail: [Side] = [(start, exit)]
   loop {
+    invariant trail.size == corners.size + 1 and is_trail(trail, strands)
+    invariant trail[0] == (start, exit) and trail[corners.size] == (from, to)
+    invariant every i, corner in corners { corner == trail[i].0 }
+    decreases max(all_roads(map).size - corners.size, 0)
+
+    proof pigeonhole(trail, it => it, all_roads(map))
     corners.push(from)
-    exits = map.get(to) else panic("every road ends at a junction")
-    way_back = exits.find(from) else panic("every road runs both ways")
-    (from, to) = (to, exits[(way_back + exits.size - 1) % exits.size])
-    if from == start and to == exit { return corners }
+    (from, to) = (to, turn_right(map, from, to, strands))
+    if from == start and to == exit {
+      proof closed_trail_is_a_circuit(trail, corners, strands)
+      return corners
+    }
+
+    proof only_the_start_comes_again(trail, (from, to), strands)
+    spec trail = trail + [(from, to)]
   }
 }
 
-fn road_map(strands: [Strand]) -> RoadMap {
-  claim every a: Point {
-    every b: Point { leads(result, a, b) == is_road(a, b, strands) }
-  } by {
-    unfold is_road(a, b, strands)
-  }
+fn turn_right(map: RoadMap, from: Point, to: Point, strands: ProofOnly<List<Strand>>) -> Point {
+  proved require is_map_of(map, strands), is_road(from, to, strands)
+  claim is_sharpest_turn(from, to, result, strands)
+  claim never panics
 
-  claim are_clockwise(result)
+  proof road_runs_both_ways(from, to, strands)
+  prove leads(map, to, from)
+  exits = map.get(to) else never
+  way_back = exits.find(from) else never
+  onward = (way_back + exits.size - 1) % exits.size
+  proof previous_exit_is_sharpest(exits, to, way_back, onward, strands)
+  exits[onward]
+}
+
+fn road_map(strands: [Strand]) -> RoadMap {
+  claim is_map_of(result, strands)
 
   junctions = junctions_of(strands)
   var map = RoadMap()
   for at, strand in strands {
-    invariant are_clockwise(map)
+    invariant are_clockwise(map) and every i in 0..at { is_paved(strands[i], strands) }
     invariant every a: Point {
       every b: Point {
         leads(map, a, b)
@@ -126,7 +200,14 @@ fn road_map(strands: [Strand]) -> RoadMap {
       roads_join_neighbors(along, strand, strands, a, b)
     }
 
+    proof strand_is_paved(along, strand, strands)
     join_neighbors(edit map, along)
+  }
+
+  prove every a: Point {
+    every b: Point { leads(map, a, b) == is_road(a, b, strands) }
+  } by {
+    unfold is_road(a, b, strands)
   }
 
   map

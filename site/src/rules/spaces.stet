@@ -1,7 +1,7 @@
 // The spaces that strands enclose behind the cloth.
 import ./motifs { Dye }
 import ./points { Point }
-import ./roads { passes_through }
+import ./roads { is_block, passes_through }
 import ./sampler { Sampler }
 import ./threads { Strand }
 
@@ -73,11 +73,12 @@ fn is_cluttered(corners: [Point], sampler: Sampler) -> Bool {
 }
 
 fn enclose(corners: [Point], strands: [Strand]) -> Space {
+  proved require is_block(corners, strands)
   claim result.corners == corners and is_enclosed(corners, strands)
   claim has_true_colors(result, strands) and result.area == points.area_within(corners)
 
+  proof roads.circuit_keeps_to_the_strands(points.sides_of(corners), strands)
   walls = points.sides(corners).map(((from, to)) => dyes_along(from, to, strands))
-  if walls.any(dyes => dyes.is_empty()) { panic("an outline has left the strands") }
   Space { corners, walls, area: points.signed_area(corners) }
 }
 

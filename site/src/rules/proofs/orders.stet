@@ -174,3 +174,39 @@ pub proof fn only_one_direction_ties(center: Point, a: Point, b: Point) {
   order_is_consistent(b, a, center)
   in_line_by_signs(center, a, b)
 }
+
+pub proof fn run_is_reversible(from: Point, to: Point, point: Point) {
+  claim point.is_between(from, to) == point.is_between(to, from)
+
+  between_by_signs(point, from, to)
+  between_by_signs(point, to, from)
+}
+
+pub proof fn an_end_lies_beyond(first: Point, last: Point, from: Point, to: Point) {
+  require to.is_between(first, last), from != to
+  claim if from.comes_before(to) {
+    from.comes_before(first) or from.comes_before(last)
+  } else {
+    first.comes_before(from) or last.comes_before(from)
+  }
+
+  between_by_order(to, first, last)
+  one_comes_first(from, to)
+  order_is_consistent(from, first, to)
+  order_is_consistent(from, last, to)
+  order_is_consistent(to, first, from)
+  order_is_consistent(to, last, from)
+}
+
+pub proof fn same_way_along_a_run(first: Point, last: Point, from: Point, a: Point, b: Point) {
+  require from.is_between(first, last), a.is_between(first, last), b.is_between(first, last)
+  require a != from, b != from, from.comes_before(a) == from.comes_before(b)
+  claim not from.sees_first(a, b) and not from.sees_first(b, a)
+
+  stretch_of_a_run(first, last, from, a, b)
+  stretch_of_a_run(first, last, from, b, a)
+  one_comes_first(from, a)
+  one_comes_first(from, b)
+  one_comes_first(a, b)
+  only_one_direction_ties(from, a, b)
+}

@@ -1,0 +1,241 @@
+// Why a walk keeps to the roads, lets no strand in, and comes back to where it began.
+part of roads
+
+spec fn is_map_of(map: RoadMap, strands: [Strand]) -> Bool {
+  are_clockwise(map)
+    and (every a: Point {
+      every b: Point { leads(map, a, b) == is_road(a, b, strands) }
+    })
+    and every strand in strands { is_paved(strand, strands) }
+}
+
+// Whichever way the strand leaves a junction, so does a road.
+spec fn is_paved(strand: Strand, strands: [Strand]) -> Bool {
+  opaque
+  every from: Point {
+    every to: Point {
+      if is_junction(from, strands) and from != to and runs_along(strand, from, to) {
+        has_road_toward(from, to, strands)
+      }
+    }
+  }
+}
+
+spec fn has_road_toward(from: Point, to: Point, strands: [Strand]) -> Bool {
+  any exit: Point {
+    is_road(from, exit, strands) and are_one_direction(from, exit, to)
+  }
+}
+
+spec fn are_one_direction(from: Point, a: Point, b: Point) -> Bool {
+  not from.sees_first(a, b) and not from.sees_first(b, a)
+}
+
+proof fn strand_is_paved(along: [Point], strand: Strand, strands: [Strand]) {
+  require strands.has(strand), lists_junctions(along, strand, strands)
+  claim is_paved(strand, strands)
+
+  unfold is_paved(strand, strands)
+  prove every from: Point {
+    every to: Point {
+      if is_junction(from, strands) and from != to and runs_along(strand, from, to) {
+        has_road_toward(from, to, strands)
+      }
+    }
+  } by {
+    neighbor_is_on_the_way(along, strand, strands, from, to)
+  }
+}
+
+proof fn neighbor_is_on_the_way(
+  along: [Point],
+  strand: Strand,
+  strands: [Strand],
+  from: Point,
+  to: Point,
+) {
+  require strands.has(strand), lists_junctions(along, strand, strands)
+  require is_junction(from, strands), from != to, runs_along(strand, from, to)
+  claim has_road_toward(from, to, strands)
+
+  (first, last) = (Point.of(strand.from), Point.of(strand.to))
+  ends_are_junctions(strand, strands)
+  points.an_end_lies_beyond(first, last, from, to)
+  prove along.has(first) and along.has(last) and along.has(from)
+  if along.find(from) is some(i) {
+    next = if from.comes_before(to) { i + 1 } else { i - 1 }
+    road_joins_neighbors(along, strand, strands, i, next)
+    prove along.has(along[next])
+    points.same_way_along_a_run(first, last, from, along[next], to)
+    prove is_road(from, along[next], strands) and are_one_direction(from, along[next], to)
+  }
+}
+
+proof fn ends_are_junctions(strand: Strand, strands: [Strand]) {
+  require strands.has(strand)
+
+  spec (first, last) = (Point.of(strand.from), Point.of(strand.to))
+  claim is_junction(first, strands)
+    and is_junction(last, strands)
+    and runs_along(strand, first, last)
+
+  unfold is_junction(first, strands)
+  unfold is_junction(last, strands)
+  points.run_includes_its_ends(first, last)
+}
+
+proof fn road_runs_both_ways(from: Point, to: Point, strands: [Strand]) {
+  require is_road(from, to, strands)
+  claim is_road(to, from, strands) and from != to and is_junction(to, strands)
+
+  unfold is_road(from, to, strands)
+  unfold is_road(to, from, strands)
+  prove every point: Point { point.is_between(from, to) == point.is_between(to, from) } by {
+    points.run_is_reversible(from, to, point)
+  }
+}
+
+proof fn roads_part_ways(from: Point, a: Point, b: Point, strands: [Strand]) {
+  require is_road(from, a, strands), is_road(from, b, strands)
+  claim are_one_direction(from, a, b) == (a == b)
+  claim not (from.sees_first(a, b) and from.sees_first(b, a))
+
+  unfold is_road(from, a, strands)
+  unfold is_road(from, b, strands)
+  points.only_one_direction_ties(from, a, b)
+}
+
+proof fn corner_goes_by_direction(p: Point, q: Point, from: Point, corner: Point, to: Point) {
+  require p != corner, q != corner, from != corner, to != corner, are_one_direction(corner, p, q)
+  claim is_in_corner(p, from, corner, to) == is_in_corner(q, from, corner, to)
+
+  points.sweep_is_consistent(corner, to, p, q)
+  points.sweep_is_consistent(corner, to, q, p)
+  points.sweep_is_consistent(corner, p, q, from)
+  points.sweep_is_consistent(corner, q, p, from)
+}
+
+proof fn previous_exit_is_sharpest(
+  exits: [Point],
+  corner: Point,
+  back: Int,
+  onward: Int,
+  strands: [Strand],
+) {
+  require is_clockwise(corner, exits),
+    every exit: Point { exits.has(exit) == is_road(corner, exit, strands) }
+  require every strand in strands { is_paved(strand, strands) }
+  require 0 <= onward < exits.size, back == points.next_round(onward, exits.size)
+  claim is_sharpest_turn(exits[back], corner, exits[onward], strands)
+
+  (from, to) = (exits[back], exits[onward])
+  prove exits.has(from) and exits.has(to)
+  road_runs_both_ways(corner, from, strands)
+  road_runs_both_ways(from, corner, strands)
+  roads_part_ways(corner, from, to, strands)
+  prove every exit in exits { not is_in_corner(exit, from, corner, to) }
+  prove every point: Point {
+    if point != corner and are_joined(corner, point, strands) {
+      not is_in_corner(point, from, corner, to)
+    }
+  } by {
+    if strands.first_where(it => runs_along(it, corner, point)) is some(strand) {
+      unfold is_paved(strand, strands)
+    }
+
+    prove has_road_toward(corner, point, strands)
+    if exits.first_where(it => are_one_direction(corner, it, point)) is some(exit) {
+      corner_goes_by_direction(exit, point, from, corner, to)
+    }
+  }
+
+  unfold is_sharpest_turn(from, corner, to, strands)
+}
+
+// A road leads on to just one road, and just one leads on to it.
+proof fn turns_pair_off(
+  a: Point,
+  b: Point,
+  corner: Point,
+  after_a: Point,
+  after_b: Point,
+  strands: [Strand],
+) {
+  require is_sharpest_turn(a, corner, after_a, strands),
+    is_sharpest_turn(b, corner, after_b, strands)
+  claim (a == b) == (after_a == after_b)
+
+  unfold is_sharpest_turn(a, corner, after_a, strands)
+  unfold is_sharpest_turn(b, corner, after_b, strands)
+  road_runs_both_ways(a, corner, strands)
+  road_runs_both_ways(b, corner, strands)
+  road_is_on_a_strand(corner, a, strands)
+  road_is_on_a_strand(corner, b, strands)
+  road_is_on_a_strand(corner, after_a, strands)
+  road_is_on_a_strand(corner, after_b, strands)
+  roads_part_ways(corner, a, b, strands)
+  roads_part_ways(corner, after_a, after_b, strands)
+}
+
+proof fn road_is_on_a_strand(from: Point, to: Point, strands: [Strand]) {
+  require is_road(from, to, strands)
+  claim from != to and are_joined(from, to, strands)
+
+  unfold is_road(from, to, strands)
+}
+
+// A walk so far, which has taken no road twice.
+spec fn is_trail(trail: [Side], strands: [Strand]) -> Bool {
+  trail.all_distinct(it => it)
+    and (every side in trail { is_road(side.0, side.1, strands) })
+    and every i in 1..trail.size { leads_on(trail[i - 1], trail[i], strands) }
+}
+
+proof fn only_the_start_comes_again(trail: [Side], next: Side, strands: [Strand]) {
+  require is_trail(trail, strands), trail.size > 0, leads_on(trail[trail.size - 1], next, strands)
+  claim next == trail[0] or is_trail(trail + [next], strands)
+
+  unfold is_sharpest_turn(trail[trail.size - 1].0, next.0, next.1, strands)
+  if trail.find(next) is some(i) and i > 0 {
+    turns_pair_off(trail[i - 1].0, trail[trail.size - 1].0, next.0, next.1, next.1, strands)
+  }
+}
+
+proof fn closed_trail_is_a_circuit(trail: [Side], corners: [Point], strands: [Strand]) {
+  require is_trail(trail, strands),
+    trail.size > 0,
+    leads_on(trail[trail.size - 1], trail[0], strands)
+  require corners.size == trail.size, every i, corner in corners { corner == trail[i].0 }
+  claim sides_of(corners) == trail and is_circuit(trail, strands)
+
+  unfold is_circuit(trail, strands)
+}
+
+spec fn all_roads(map: RoadMap) -> [Side] {
+  opaque
+
+  claim every side: Side {
+    if leads(map, side.0, side.1) { result.has(side) }
+  }
+
+  map.entry_list().flat_map((MapEntry { key: from, value: exits }) => exits.map(to => (from, to)))
+}
+
+pub proof fn circuit_keeps_to_the_strands(sides: [Side], strands: [Strand]) {
+  require is_circuit(sides, strands)
+  claim every side in sides { are_joined(side.0, side.1, strands) } by {
+    road_is_on_a_strand(side.0, side.1, strands)
+  }
+
+  circuit_keeps_to_the_roads(sides, strands)
+}
+
+proof fn circuit_keeps_to_the_roads(sides: [Side], strands: [Strand]) {
+  require is_circuit(sides, strands)
+  claim sides.size > 0 and every side in sides { is_road(side.0, side.1, strands) }
+
+  unfold is_circuit(sides, strands)
+  prove every i, side in sides { is_road(side.0, side.1, strands) } by {
+    unfold is_sharpest_turn(side.0, side.1, sides[points.next_round(i, sides.size)].1, strands)
+  }
+}
