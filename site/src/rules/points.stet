@@ -231,3 +231,20 @@ fn specks_swept(side: Side) -> Int {
   (a, b) = side
   (a.x * b.y - b.x * a.y) * (specks_per_plot / 2) / (a.scale * b.scale)
 }
+
+// They have the same sides, though they may begin at different corners.
+pub spec fn are_one_outline(a: [Point], b: [Point]) -> Bool {
+  is_permutation(sides_of(a), sides_of(b))
+}
+
+pub proof fn any_corner_can_come_first(a: [Point], b: [Point]) {
+  require are_one_outline(a, b)
+  claim area_within(a) == area_within(b)
+  claim every point: Point {
+    surrounds(sides_of(a), point) == surrounds(sides_of(b), point)
+  }
+
+  claim a.all_distinct(it => it) == b.all_distinct(it => it)
+
+  permutation_distinct(sides_of(a), sides_of(b), side => side.0)
+}

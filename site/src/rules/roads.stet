@@ -4,6 +4,7 @@ import ./threads { Strand }
 
 part proofs/road_map
 part proofs/walks
+part proofs/blocks
 
 // For each junction, the next junction along each road that leaves it, in clockwise order.
 type RoadMap = Map<Point, List<Point>>
@@ -109,24 +110,70 @@ pub spec fn is_block(corners: [Point], strands: [Strand]) -> Bool {
   is_circuit(sides_of(corners), strands) and points.area_within(corners) > 0
 }
 
+pub spec fn is_among(corners: [Point], found: [List<Point>]) -> Bool {
+  any other in found { points.are_one_outline(corners, other) }
+}
+
+// Neighbors don't share a side, since they go along the wall between them in opposite directions.
+pub spec fn are_apart(found: [List<Point>]) -> Bool {
+  every later in 0..found.size {
+    every earlier in 0..later {
+      not share_a_side(sides_of(found[later]), sides_of(found[earlier]))
+    }
+  }
+}
+
+pub spec fn share_a_side(a: [Side], b: [Side]) -> Bool {
+  any side in a { b.has(side) }
+}
+
 // The clockwise outline of every block of the map.
 pub fn outlines(strands: [Strand]) -> List<List<Point>> {
   claim every corners in result { is_block(corners, strands) }
+  claim every corners: List<Point> {
+    if is_block(corners, strands) { is_among(corners, result) }
+  }
+
+  claim are_apart(result)
 
   map = road_map(strands)
-  var walked = Set<(Point, Point)>(), found = List<List<Point>>()
+  var walked = Set<Side>(), found = List<List<Point>>()
   for start, exits in map {
-    for exit in exits {
+    invariant is_tally(walked.keys(), found, strands)
+    invariant every side: Side {
+      if leads(map, side.0, side.1) and not _rest.has(side.0) { walked.has(side) }
+    }
+
+    spec earlier = walked
+    for at, exit in exits {
+      invariant is_tally(walked.keys(), found, strands)
+      invariant every side: Side {
+        if earlier.has(side) { walked.has(side) }
+      }
+
+      invariant every i in 0..at { walked.has((start, exits[i])) }
+
       if walked.has((start, exit)) { continue }
       corners = walk_round(map, start, exit, proof_only(strands))
-      for side in points.sides(corners) { walked.add(side) }
+      spec so_far = walked.keys()
+      cross_off(edit walked, points.sides(corners))
+      proof tally_a_circuit(so_far, found, corners, walked.keys(), strands)
 
       // A walk round the outside of some roads goes counterclockwise, or encloses nothing.
       if points.signed_area(corners) > 0 { found.push(corners) }
     }
   }
 
+  proof full_tally_has_every_block(walked.keys(), found, strands)
   found
+}
+
+fn cross_off(edit walked: Set<Side>, sides: [Side]) {
+  claim every side: Side {
+    walked.has(side) == ((old walked).has(side) or sides.has(side))
+  }
+
+  for side in sides { walked.add(side) }
 }
 
 // Takes the sharpest right turn at every junction, until it's back on the road that it began on.

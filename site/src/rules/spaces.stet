@@ -49,6 +49,16 @@ pub spec fn has_no_knot(corners: [Point], sampler: Sampler) -> Bool {
   every placed in sampler.placements { not Point.of(placed.plot).is_inside(corners) }
 }
 
+pub spec fn is_empty_space(corners: [Point], sampler: Sampler) -> Bool {
+  is_block(corners, sampler.strands())
+    and corners.all_distinct(it => it)
+    and has_no_knot(corners, sampler)
+}
+
+pub spec fn has_outline(spaces: [Space], corners: [Point]) -> Bool {
+  any space in spaces { points.are_one_outline(corners, space.corners) }
+}
+
 pub fn survey(sampler: Sampler) -> Survey {
   claim every space in result.empty {
     is_enclosed(space.corners, sampler.strands()) and has_no_knot(space.corners, sampler)
@@ -57,9 +67,27 @@ pub fn survey(sampler: Sampler) -> Survey {
   claim every space in result.empty { has_true_colors(space, sampler.strands()) }
   claim every space in result.empty { space.area == points.area_within(space.corners) }
 
+  // It finds every empty space, once, and nothing else.
+  claim every corners: List<Point> {
+    if is_empty_space(corners, sampler) { has_outline(result.empty, corners) }
+  }
+
+  claim roads.are_apart(result.empty.map(space => space.corners))
+  claim every space in result.empty { is_empty_space(space.corners, sampler) }
+
   strands = sampler.strands()
   outlines = roads.outlines(strands)
   clear = outlines.filter(corners => not is_cluttered(corners, sampler))
+  prove every corners: List<Point> {
+    if is_empty_space(corners, sampler) { roads.is_among(corners, clear) }
+  } by {
+    if outlines.first_where(it => points.are_one_outline(corners, it)) is some(found) {
+      points.any_corner_can_come_first(corners, found)
+      prove not is_cluttered(found, sampler)
+    }
+  }
+
+  prove roads.are_apart(clear)
   Survey {
     empty: clear.map(corners => enclose(corners, strands)),
     cluttered: outlines.filter(corners => not clear.has(corners)),
@@ -67,6 +95,8 @@ pub fn survey(sampler: Sampler) -> Survey {
 }
 
 fn is_cluttered(corners: [Point], sampler: Sampler) -> Bool {
+  claim result != (corners.all_distinct(it => it) and has_no_knot(corners, sampler))
+
   // An outline that goes round something which hangs in from a wall comes back to the same corner.
   has_loose_end = Set.of(corners).size < corners.size
   has_loose_end or sampler.placements.any(placed => Point.of(placed.plot).is_inside(corners))
