@@ -1,4 +1,5 @@
-import ./helpers { plot }
+import ./helpers { plot, scattered }
+import ./spaces
 
 fn at(name: Str) -> Point { Point.of(plot(name)) }
 
@@ -68,4 +69,16 @@ test "a triangle's area agrees with the plots in it and on it, by Pick's theorem
   inside = grid.count(it => it.is_inside(corners))
   on_outline = grid.count(it => sides(corners).any(((from, to)) => it.is_between(from, to)))
   expect signed_area(corners).abs() == (2 * inside + on_outline - 2) * 200_000_000
+}
+
+// It's proved that no strand comes in by a wall or a corner. This looks inside as well.
+test "no point along a strand is inside an empty space" (seed: u64, tries: u8) {
+  sampler = scattered(seed, tries % 32)
+  on_strands = sampler.strands().flat_map(strand => {
+    List.filled_by(16, i => balance_point(strand.from, strand.to, i + 1, 16 - i))
+  })
+
+  for space in spaces.survey(sampler).empty {
+    expect not on_strands.any(point => point.is_inside(space.corners))
+  }
 }

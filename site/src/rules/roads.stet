@@ -57,14 +57,20 @@ spec fn is_in_corner(point: Point, from: Point, corner: Point, to: Point) -> Boo
   }
 }
 
-// Two roads meet at this corner, and no strand leaves it between them.
-spec fn is_sharpest_turn(from: Point, corner: Point, to: Point, strands: [Strand]) -> Bool {
-  opaque
-  is_road(from, corner, strands) and is_road(corner, to, strands) and every point: Point {
+spec fn is_clear_corner(from: Point, corner: Point, to: Point, strands: [Strand]) -> Bool {
+  every point: Point {
     if point != corner and are_joined(corner, point, strands) {
       not is_in_corner(point, from, corner, to)
     }
   }
+}
+
+// Two roads meet at this corner, and no strand leaves it between them.
+spec fn is_sharpest_turn(from: Point, corner: Point, to: Point, strands: [Strand]) -> Bool {
+  opaque
+  is_road(from, corner, strands)
+    and is_road(corner, to, strands)
+    and is_clear_corner(from, corner, to, strands)
 }
 
 spec fn leads_on(side: Side, next: Side, strands: [Strand]) -> Bool {
@@ -108,6 +114,24 @@ pub fn passes_through(strand: Strand, point: Point) -> Bool {
 // A circuit that goes clockwise has its inside on the right, so no strand comes in off its roads.
 pub spec fn is_block(corners: [Point], strands: [Strand]) -> Bool {
   is_circuit(sides_of(corners), strands) and points.area_within(corners) > 0
+}
+
+// No strand cuts through a wall, ends partway along it, or comes in at a corner.
+pub spec fn keeps_strands_out(sides: [Side], strands: [Strand]) -> Bool {
+  every i, (from, corner) in sides {
+    is_uncut(from, corner, strands)
+      and is_clear_corner(from, corner, sides[points.next_round(i, sides.size)].1, strands)
+  }
+}
+
+spec fn is_uncut(from: Point, to: Point, strands: [Strand]) -> Bool {
+  every strand in strands {
+    every point: Point {
+      if points.is_partway(point, from, to) and passes_through(strand, point) {
+        runs_along(strand, from, to)
+      }
+    }
+  }
 }
 
 pub spec fn is_among(corners: [Point], found: [List<Point>]) -> Bool {
@@ -284,7 +308,7 @@ fn in_order_along(strand: Strand, junctions: [Point]) -> List<Point> {
   claim result.all_distinct(it => it)
 
   var along = junctions.filter(it => passes_through(strand, it))
-  proof can_sort_along(along)
+  proof points.order_is_total(along)
   along.sort_with((a, b) => a.comes_before(b))
   along
 }

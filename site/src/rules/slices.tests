@@ -155,6 +155,12 @@ test "slicing finds the same spaces in a scattered village" (seed: u64, tries: u
   expect_same_spaces(scattered(seed, tries % 48))
 }
 
+// On so few plots, strands often lie along one another, end on one another and cross in threes.
+test "slicing finds the same spaces in a huddled village" (seed: u64) {
+  middle = plots.all.filter(plot => 2 <= plot.column <= 5 and 2 <= plot.row <= 6)
+  expect_same_spaces(scattered(seed, 40, over: middle))
+}
+
 test "slicing finds the same spaces in a full hoop" {
   expect_same_spaces(scattered(u64(each(0..5)), 300))
 }

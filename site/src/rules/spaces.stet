@@ -1,7 +1,7 @@
 // The spaces that strands enclose behind the cloth.
 import ./motifs { Dye }
 import ./points { Point }
-import ./roads { is_block, passes_through }
+import ./roads { is_block, keeps_strands_out, passes_through }
 import ./sampler { Sampler }
 import ./threads { Strand }
 
@@ -64,6 +64,10 @@ pub fn survey(sampler: Sampler) -> Survey {
     is_enclosed(space.corners, sampler.strands()) and has_no_knot(space.corners, sampler)
   }
 
+  claim every space in result.empty {
+    keeps_strands_out(points.sides_of(space.corners), sampler.strands())
+  }
+
   claim every space in result.empty { has_true_colors(space, sampler.strands()) }
   claim every space in result.empty { space.area == points.area_within(space.corners) }
 
@@ -105,9 +109,11 @@ fn is_cluttered(corners: [Point], sampler: Sampler) -> Bool {
 fn enclose(corners: [Point], strands: [Strand]) -> Space {
   proved require is_block(corners, strands)
   claim result.corners == corners and is_enclosed(corners, strands)
+  claim keeps_strands_out(points.sides_of(corners), strands)
   claim has_true_colors(result, strands) and result.area == points.area_within(corners)
 
   proof roads.circuit_keeps_to_the_strands(points.sides_of(corners), strands)
+  proof roads.circuit_keeps_strands_out(points.sides_of(corners), strands)
   walls = points.sides(corners).map(((from, to)) => dyes_along(from, to, strands))
   Space { corners, walls, area: points.signed_area(corners) }
 }

@@ -210,3 +210,86 @@ pub proof fn same_way_along_a_run(first: Point, last: Point, from: Point, a: Poi
   one_comes_first(a, b)
   only_one_direction_ties(from, a, b)
 }
+
+proof fn parallels_that_meet_are_in_line(a: Plot, b: Plot, c: Plot, d: Plot, shared: Point) {
+  spec (from, to) = (Point.of(a), Point.of(b))
+
+  require are_parallel(a, b, c, d), c != d
+  require turn(from, to, shared) == 0, turn(Point.of(c), Point.of(d), shared) == 0
+
+  claim turn(from, to, Point.of(c)) == 0 and turn(from, to, Point.of(d)) == 0
+
+  lines_meet_at_balance(shared, c, d, a, b)
+  off = offset(c, a, b)
+  prove offset(d, a, b) == off
+  prove off * ((d.column - c.column) * shared.scale) == 0
+  prove off * ((d.row - c.row) * shared.scale) == 0
+  prove off == 0
+}
+
+// A run that's parallel to a stretch of another, and meets it partway, covers it or ends within it.
+pub proof fn parallel_run_covers_or_ends(
+  a: Plot,
+  b: Plot,
+  c: Plot,
+  d: Plot,
+  stretch: Side,
+  shared: Point,
+) {
+  spec (from, to) = (stretch.0, stretch.1)
+  spec (first, last) = (Point.of(c), Point.of(d))
+
+  require from.is_between(Point.of(a), Point.of(b)), to.is_between(Point.of(a), Point.of(b))
+  require are_parallel(a, b, c, d), is_partway(shared, from, to), is_partway(shared, first, last)
+
+  claim from.is_between(first, last) or is_partway(first, from, to) or is_partway(last, from, to)
+
+  (start, end) = (Point.of(a), Point.of(b))
+  stretch_of_a_run(start, end, from, to, shared)
+  between_by_order(shared, start, end)
+  between_by_order(from, start, end)
+  between_by_order(to, start, end)
+  between_by_order(shared, first, last)
+  one_comes_first(shared, first)
+  one_comes_first(shared, start)
+  one_comes_first(from, start)
+  parallels_that_meet_are_in_line(a, b, c, d, shared)
+  one_line_through(start, end, first, last, from)
+  one_line_through(start, end, from, to, first)
+  one_line_through(start, end, from, to, last)
+  overlap_covers_or_ends(from, to, first, last, shared)
+}
+
+proof fn overlap_covers_or_ends(from: Point, to: Point, first: Point, last: Point, shared: Point) {
+  require turn(first, last, from) == 0, turn(from, to, first) == 0, turn(from, to, last) == 0
+  require is_partway(shared, from, to), is_partway(shared, first, last)
+  claim from.is_between(first, last) or is_partway(first, from, to) or is_partway(last, from, to)
+
+  between_by_order(shared, from, to)
+  between_by_order(shared, first, last)
+  between_by_order(from, first, last)
+  between_by_order(first, from, to)
+  between_by_order(last, from, to)
+  five = [from, to, first, last, shared]
+  order_is_total(five)
+  prove five.has(from) and five.has(to) and five.has(first) and five.has(last) and five.has(shared)
+}
+
+pub proof fn order_is_total(along: [Point]) {
+  claim is_strict_weak_order(along, (a, b) => a.comes_before(b))
+  claim every a in along {
+    every b in along { (a.comes_before(b) or b.comes_before(a)) == (a != b) }
+  } by {
+    one_comes_first(a, b)
+  }
+
+  prove every a in along {
+    every b in along {
+      every c in along {
+        not a.comes_before(c) or a.comes_before(b) or b.comes_before(c)
+      }
+    }
+  } by {
+    order_is_consistent(a, b, c)
+  }
+}

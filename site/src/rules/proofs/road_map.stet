@@ -30,25 +30,6 @@ spec fn lists_junctions(along: [Point], strand: Strand, strands: [Strand]) -> Bo
     }
 }
 
-proof fn can_sort_along(along: [Point]) {
-  claim is_strict_weak_order(along, (a, b) => a.comes_before(b))
-  claim every a in along {
-    every b in along { (a.comes_before(b) or b.comes_before(a)) == (a != b) }
-  } by {
-    points.one_comes_first(a, b)
-  }
-
-  prove every a in along {
-    every b in along {
-      every c in along {
-        not a.comes_before(c) or a.comes_before(b) or b.comes_before(c)
-      }
-    }
-  } by {
-    points.order_is_consistent(a, b, c)
-  }
-}
-
 proof fn can_sort_round(center: Point, exits: [Point]) {
   require not exits.has(center)
   claim is_strict_weak_order(exits, (a, b) => center.sees_first(a, b))

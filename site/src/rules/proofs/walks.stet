@@ -239,3 +239,66 @@ proof fn circuit_keeps_to_the_roads(sides: [Side], strands: [Strand]) {
     unfold is_sharpest_turn(side.0, side.1, sides[points.next_round(i, sides.size)].1, strands)
   }
 }
+
+pub proof fn circuit_keeps_strands_out(sides: [Side], strands: [Strand]) {
+  require is_circuit(sides, strands)
+  claim keeps_strands_out(sides, strands)
+
+  circuit_keeps_to_the_roads(sides, strands)
+  prove every side in sides { is_uncut(side.0, side.1, strands) } by {
+    road_is_uncut(side.0, side.1, strands)
+  }
+
+  unfold is_circuit(sides, strands)
+  prove every i, (from, corner) in sides {
+    is_clear_corner(from, corner, sides[points.next_round(i, sides.size)].1, strands)
+  } by {
+    unfold is_sharpest_turn(from, corner, sides[points.next_round(i, sides.size)].1, strands)
+  }
+}
+
+proof fn road_is_uncut(from: Point, to: Point, strands: [Strand]) {
+  require is_road(from, to, strands)
+  claim every strand in strands {
+    every point: Point {
+      if points.is_partway(point, from, to) and passes_through(strand, point) {
+        runs_along(strand, from, to)
+      }
+    }
+  } by {
+    road_runs_both_ways(from, to, strands)
+    points.run_is_reversible(from, to, point)
+    strand_on_a_road_reaches_its_start(from, to, point, strand, strands)
+    strand_on_a_road_reaches_its_start(to, from, point, strand, strands)
+  }
+}
+
+// If it crossed the road or ended on it, there would be a junction there.
+proof fn strand_on_a_road_reaches_its_start(
+  from: Point,
+  to: Point,
+  point: Point,
+  strand: Strand,
+  strands: [Strand],
+) {
+  require is_road(from, to, strands), strands.has(strand)
+  require points.is_partway(point, from, to), passes_through(strand, point)
+  claim passes_through(strand, from)
+
+  unfold is_road(from, to, strands)
+  if strands.first_where(it => runs_along(it, from, to)) is some(own) {
+    points.stretch_of_a_run(Point.of(own.from), Point.of(own.to), from, to, point)
+    ends_are_junctions(strand, strands)
+    strands_cross_at_junctions(own, strand, point, strands)
+    points.parallel_run_covers_or_ends(own.from, own.to, strand.from, strand.to, (from, to), point)
+  }
+}
+
+proof fn strands_cross_at_junctions(a: Strand, b: Strand, point: Point, strands: [Strand]) {
+  require strands.has(a), strands.has(b), passes_through(a, point), passes_through(b, point)
+  claim is_junction(point, strands) or points.are_parallel(a.from, a.to, b.from, b.to)
+
+  unfold is_junction(point, strands)
+  unfold points.is_crossing(point, a.from, a.to, b.from, b.to)
+  unfold points.is_crossing(point, b.from, b.to, a.from, a.to)
+}
