@@ -1,7 +1,7 @@
 // Who lives behind the work that's in the hoop.
 import ./art/perches { Perch, perch_in }
 import ./replay
-import ./rules/moths
+import ./rules/moths { Underside }
 import ./rules/spaces { Space }
 import ./rules/species { Species }
 
@@ -10,13 +10,13 @@ pub data Home { space: Space, species: Species, perch: Perch }
 // The space that the player has picked out from the list of residents.
 var picked: Space? = none
 
-live survey = spaces.survey(replay.shown)
-live settled = moths.settle(@survey.empty, @moth_count)
+live underside = Underside.of(replay.shown)
+live settled = @underside.settled
 
 pub live moth_count = moths.arrivals(replay.shown)
 pub live waiting = @settled.waiting
 pub live vacant = @settled.vacant
-pub live cluttered = @survey.cluttered
+pub live cluttered = @underside.cluttered
 
 pub live homes = @settled.homes.map(space => {
   Home { space, species: Species.living_in(space), perch: perch_in(space.corners) }

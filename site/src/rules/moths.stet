@@ -1,6 +1,8 @@
 // How many moths come, and where they settle.
+import ./points { Point, area_within, sides_of }
+import ./roads { are_apart, share_a_side }
 import ./sampler { Sampler }
-import ./spaces { Space }
+import ./spaces { Space, Survey, has_outline, is_empty_space }
 
 pub const motifs_per_moth = 3
 
@@ -11,6 +13,8 @@ pub data Settlement {
   // How many moths found no space.
   waiting: Int,
 }
+
+pub data Underside { settled: Settlement, cluttered: List<List<Point>> }
 
 pub fn arrivals(sampler: Sampler) -> Size { sampler.placements.size / motifs_per_moth }
 
@@ -33,4 +37,51 @@ pub fn settle(empty: [Space], moths: Size) -> Settlement {
     vacant: largest_first[housed..],
     waiting: moths - housed,
   }
+}
+
+// These claims are about every outline that could be drawn, and not only those that were found.
+pub fn Underside.of(sampler: Sampler) -> Underside {
+  claim every home in result.settled.homes {
+    is_empty_space(home.corners, sampler) and home.area == area_within(home.corners)
+  }
+
+  // An empty space is only passed over if every moth has a home that's at least as large.
+  claim every corners: List<Point> {
+    if is_empty_space(corners, sampler) and not has_outline(result.settled.homes, corners) {
+      result.settled.waiting == 0
+        and result.settled.homes.all(home => home.area >= area_within(corners))
+    }
+  }
+
+  // No two moths share a home, and a moth has come for every third motif.
+  claim are_apart(result.settled.homes.map(home => home.corners))
+  claim result.settled.homes.size + result.settled.waiting == sampler.placements.size / 3
+
+  Survey { empty, cluttered } = spaces.survey(sampler)
+  settled = settle(empty, arrivals(sampler))
+  prove every corners: List<Point> {
+    if has_outline(empty, corners) and not has_outline(settled.homes, corners) {
+      settled.vacant.any(space => space.area == area_within(corners))
+    }
+  } by {
+    if empty.first_where(it => points.are_one_outline(corners, it.corners)) is some(space) {
+      points.any_corner_can_come_first(corners, space.corners)
+      prove (settled.homes + settled.vacant).has(space)
+      prove settled.vacant.has(space)
+    }
+  }
+
+  proof homes_are_apart(settled.homes, settled.vacant, empty)
+  Underside { settled, cluttered }
+}
+
+proof fn homes_are_apart(homes: [Space], vacant: [Space], empty: [Space]) {
+  require is_permutation(homes + vacant, empty), are_apart(empty.map(space => space.corners))
+  claim are_apart(homes.map(home => home.corners))
+
+  permutation_all_pairs(
+    homes + vacant,
+    empty,
+    (a, b) => not share_a_side(sides_of(a.corners), sides_of(b.corners)),
+  )
 }
