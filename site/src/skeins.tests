@@ -1,0 +1,83 @@
+// Compares the five skeins on the page with a plain model, which shares no sums with the rules.
+import random
+import test_tabs { BrowserTab }
+import ./rules/motifs { Dye, Motif }
+import ./rules/plans
+import ./rules/plots
+import ./rules/threads { Placement }
+import ./visits { open_village, plan_in, skein }
+
+with test_tabs
+
+table price_of(motif: Motif) -> (Dye, Int) {
+  :cottage  => (:red, 60)
+  :chapel   => (:red, 80)
+  :pond     => (:blue, 60)
+  :well     => (:blue, 50)
+  :hedge    => (:green, 30)
+  :tree     => (:green, 50)
+  :wheat    => (:gold, 50)
+  :beehive  => (:gold, 40)
+  :lane     => (:brown, 30)
+  :windmill => (:brown, 80)
+}
+
+fn used_mm(village: [Placement], dye: Dye) -> Int {
+  own = village.filter(it => price_of(it.motif).0 == dye)
+  var total = own.sum(it => price_of(it.motif).1)
+  for i in 1..own.size {
+    (from, to) = (own[i - 1].plot, own[i].plot)
+    (across, down) = (F64(to.column - from.column) * 20.0, F64(to.row - from.row) * 20.0)
+    total += (across * across + down * down).sqrt().ceil().to_int() else panic("it isn't that far")
+  }
+
+  total
+}
+
+fn centimeters(mm: Int) -> Text { "{(F64(mm) / 10.0).to_fixed(1).replace(".0", "")} cm" }
+
+fn expect_skeins(tab: BrowserTab, village: [Placement]) {
+  expect plans.parse(plan_in(tab) else "") == village.list()
+  for dye in Dye.all {
+    used = used_mm(village, dye)
+    expect skein(tab, dye.name) == "{centimeters(used)} used, {centimeters(1200 - used)} left"
+  }
+}
+
+test "every skein adds up through a long sitting of stitching, unpicking and undoing" {
+  set_time_limit(120s)
+  tab = open_village("")
+  var dice = random.new(1), village = List<Placement>(), stitched = Set<Motif>(), refusals = 0
+  for step in 0..90 {
+    motif = Motif.all[dice.below(Motif.all.size)]
+    next = Placement { motif, plot: plots.all[dice.below(plots.all.size)] }
+    earlier = copy village
+    if village.first_where(it => it.plot == next.plot) is some(there) {
+      for target in [motif.label, "Unpick"] { tab.click(target) }
+      tab.click("{there.plot.name()}, {there.motif.name}")
+      village.retain(it => it.plot != next.plot)
+    } else {
+      tab.click(motif.label)
+      tab.click("{next.plot.name()}, bare")
+      if used_mm(village + [next], price_of(motif).0) <= 1200 {
+        village.push(next)
+        stitched.add(motif)
+      } else {
+        refusals += 1
+      }
+    }
+
+    expect_skeins(tab, village)
+    if step % 9 == 0 and village != earlier {
+      tab.click("Undo")
+      expect_skeins(tab, earlier)
+      tab.click("Redo")
+    }
+  }
+
+  tab.reload()
+  expect_skeins(tab, village)
+
+  // The sitting was long enough to use every motif, and to run a skein down.
+  expect stitched.size == Motif.all.size and refusals > 0
+}
