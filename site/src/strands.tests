@@ -31,6 +31,7 @@ test "a thread is drawn through all seven of its knots, and its glowworm walks t
   tab = open_back("hedge A4 C2 tree F1 pond D4 hedge H3 G7 D8 tree C5")
   route = "-385,-55 -165,-275 165,-385 385,-165 275,275 -55,385 -165,55"
   expect tab.attribute(css(".thread.dye-green"), "points") == route
+  expect tab.is_visible(css(".thread.dye-green")) and tab.is_visible(css(".knot.dye-blue"))
   expect attributes(tab, ".back .glowworm", "points") == [route]
 }
 
@@ -47,4 +48,22 @@ test "each color joins all its knots in order, on the back and in the light" {
   tab.click("Turn it over")
   test_tabs.wait(1s)
   expect_threads(tab, ".back", sampler.placements)
+}
+
+test "a tangle is drawn at each crossing, and none where a strand only ends on another" {
+  tab = open_back("hedge B3 F3 pond B5 F5 lane C2 C6 wheat E2 E6 cottage D3 D5")
+  expect attributes(tab, ".tangle", "transform").map(it => Text(it.cut(' ').0)).sorted()
+    == ["translate(-165,-165)", "translate(-165,55)", "translate(55,-165)", "translate(55,55)"]
+  expect tab.texts(css(".census div")) == ["Roads 5", "Tangles 4", "Hammocks 2"]
+}
+
+test "a replay draws the threads as they were after each motif" {
+  sampler = scattered(1, 14)
+  tab = open_back(plans.write(sampler))
+  tab.click("Replay")
+  test_tabs.wait(200ms)
+  for count in 0..=sampler.placements.size {
+    expect_threads(tab, ".back", sampler.placements[..count])
+    test_tabs.wait(450ms)
+  }
 }
