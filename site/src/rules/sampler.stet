@@ -60,6 +60,8 @@ pub fn Sampler.strands(self) -> List<Strand> {
     result.has(strand) == Dye.all.any(dye => @thread(dye).strands().has(strand))
   }
 
+  claim result.size == Dye.all.sum(dye => max(@thread(dye).stops.size - 1, 0))
+
   Dye.all.flat_map(dye => @thread(dye).strands())
 }
 
