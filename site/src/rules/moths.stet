@@ -66,8 +66,6 @@ pub fn Underside.of(sampler: Sampler) -> Underside {
   } by {
     if empty.first_where(it => points.are_one_outline(corners, it.corners)) is some(space) {
       points.any_corner_can_come_first(corners, space.corners)
-      prove (settled.homes + settled.vacant).has(space)
-      prove settled.vacant.has(space)
     }
   }
 

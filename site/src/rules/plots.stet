@@ -71,8 +71,6 @@ pub proof fn detour_is_no_shorter(from: Plot, via: Plot, to: Plot) {
   (ax, ay) = ((via.column - from.column) * plot_mm, (via.row - from.row) * plot_mm)
   (bx, by) = ((to.column - via.column) * plot_mm, (to.row - via.row) * plot_mm)
   dot_is_bounded(ax, ay, bx, by, first, second)
-  prove squared_mm(from, to) <= (first + second) * (first + second)
-  squares_keep_order(first + second, carry_mm(from, to) - 1)
 }
 
 proof fn dot_is_bounded(ax: Int, ay: Int, bx: Int, by: Int, a: Int, b: Int) {
@@ -80,11 +78,10 @@ proof fn dot_is_bounded(ax: Int, ay: Int, bx: Int, by: Int, a: Int, b: Int) {
   claim ax * bx + ay * by <= a * b
 
   (dot, cross) = (ax * bx + ay * by, ax * by - ay * bx)
+
+  // This is Lagrange's identity.
   prove dot * dot + cross * cross == (ax * ax + ay * ay) * (bx * bx + by * by)
-  squares_keep_order(0, cross.abs())
   mul_monotonic(ax * ax + ay * ay, a * a, bx * bx + by * by)
-  mul_monotonic(bx * bx + by * by, b * b, a * a)
-  prove dot * dot <= (a * b) * (a * b)
   squares_keep_order(a * b + 1, dot)
 }
 

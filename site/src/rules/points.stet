@@ -25,22 +25,13 @@ fn in_lowest_terms(x: Scaled, y: Scaled, scale: Scale) -> Point {
   claim never panics
 
   common = x.gcd(y).gcd(scale)
-  prove divides_all(common, x, y, scale) by {
-    if x.gcd(y) > 0 {
-      divisor_of_divisor(x, x.gcd(y), common)
-      divisor_of_divisor(y, x.gcd(y), common)
-    }
-  }
+  prove divides_all(common, x, y, scale)
 
   prove every factor in 2..=scale / common {
     not divides_all(factor, x / common, y / common, scale / common)
   } by {
-    factors_multiply(x, common, factor)
-    factors_multiply(y, common, factor)
     factors_multiply(scale, common, factor)
     prove x.gcd(y) % (common * factor) == 0
-    prove common % (common * factor) == 0
-    prove common < common * factor
   }
 
   Point { x: x / common, y: y / common, scale: scale / common }
@@ -118,10 +109,7 @@ pub fn crossing(a: Plot, b: Plot, c: Plot, d: Plot) -> Point? {
   if before * after >= 0 or offset(c, a, b) * offset(d, a, b) >= 0 { return none }
 
   // The crossing divides the run in proportion to how far its ends are from the other.
-  found = balance_point(a, b, after.abs(), before.abs())
-  proof sign_of_product(before, after)
-  prove balances(found, a, b, after, -before)
-  found
+  balance_point(a, b, after.abs(), before.abs())
 }
 
 fn balance_point(a: Plot, b: Plot, at_a: Scale, at_b: Scale) -> Point {

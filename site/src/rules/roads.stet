@@ -92,8 +92,6 @@ pub fn tangles(strands: [Strand]) -> List<Point> {
 
   var found = Set<Point>()
   for i, a in strands {
-    invariant every point: Point { found.has(point) == is_tangle(point, strands[..i]) }
-
     for j, b in strands[..i] {
       invariant every point: Point {
         found.has(point)
@@ -323,13 +321,6 @@ fn join_neighbors(edit map: RoadMap, along: [Point]) {
   }
 
   for i in 1..along.size {
-    invariant are_clockwise(map)
-    invariant every a: Point {
-      every b: Point {
-        leads(map, a, b) == (leads(old map, a, b) or are_neighbors(along.first_items(i), a, b))
-      }
-    }
-
     add_exit(edit map, along[i - 1], along[i])
     add_exit(edit map, along[i], along[i - 1])
   }

@@ -95,7 +95,6 @@ pub proof fn beginning_fits(placements: [Placement], size: Int, dye: Dye) {
   claim if fit_skein(placements, dye) { fit_skein(placements[..size], dye) }
 
   (beginning, rest) = (placements[..size], placements[size..])
-  filter_join(beginning, rest, placed => placed.motif.dye == dye)
   threads.stopping_early_takes_no_more(
     beginning.filter(placed => placed.motif.dye == dye),
     rest.filter(placed => placed.motif.dye == dye),

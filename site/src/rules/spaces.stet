@@ -87,7 +87,6 @@ pub fn survey(sampler: Sampler) -> Survey {
   } by {
     if outlines.first_where(it => points.are_one_outline(corners, it)) is some(found) {
       points.any_corner_can_come_first(corners, found)
-      prove not is_cluttered(found, sampler)
     }
   }
 

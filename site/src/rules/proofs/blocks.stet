@@ -31,8 +31,6 @@ proof fn circuits_go_on_together(a: [Side], b: [Side], i: Int, strands: [Strand]
   require is_circuit(a, strands), is_circuit(b, strands), 0 <= i < a.size
   claim if b.has(a[i]) { b.has(a[points.next_round(i, a.size)]) }
 
-  unfold is_circuit(a, strands)
-  unfold is_circuit(b, strands)
   if b.find(a[i]) is some(j) {
     (from, corner) = a[i]
     (next_in_a, next_in_b) = (a[points.next_round(i, a.size)], b[points.next_round(j, b.size)])
@@ -50,6 +48,8 @@ proof fn all_the_way_round(a: [Side], b: [Side], start: Int) {
 
   prove every i in start..a.size { b.has(a[i]) }
   prove b.has(a[a.size - 1])
+
+  // The last side leads on to the first, so the induction can begin again there.
   prove every i in 0..a.size { b.has(a[i]) }
 }
 
@@ -59,8 +59,6 @@ proof fn a_road_is_on_one_circuit(a: [Side], b: [Side], strands: [Strand]) {
 
   circuit_has_the_rest(a, b, strands)
   circuit_has_the_rest(b, a, strands)
-  unfold is_circuit(a, strands)
-  unfold is_circuit(b, strands)
 }
 
 proof fn circuit_has_the_rest(a: [Side], b: [Side], strands: [Strand]) {
@@ -94,12 +92,10 @@ proof fn tally_a_circuit(
   claim is_tally(now_walked, now_found, strands)
 
   unfold is_tally(walked, found, strands)
-  unfold is_tally(now_walked, now_found, strands)
   prove is_tallied(latest, walked, found, strands)
   prove not share_a_side(sides_of(latest), walked)
   prove are_apart(now_found)
   prove every corners: List<Point> { is_tallied(corners, now_walked, now_found, strands) } by {
-    prove is_tallied(corners, walked, found, strands)
     if is_circuit(sides_of(corners), strands)
         and share_a_side(sides_of(corners), sides_of(latest)) {
       a_road_is_on_one_circuit(sides_of(corners), sides_of(latest), strands)

@@ -46,7 +46,6 @@ proof fn lowest_terms_are_no_multiple(point: Point, form: CommonForm, factor: In
   multiple_divides(form.x, factor)
   multiple_divides(form.y, factor)
   multiple_divides(form.scale, factor)
-  prove factor <= point.scale
   prove factor == 1 or not divides_all(factor, point.x, point.y, point.scale)
 }
 
@@ -63,15 +62,6 @@ proof fn a_place_has_one_point(a: Point, b: Point) {
 proof fn factors_multiply(n: Int, first: Int, second: Int) {
   require n >= 0, first > 0, second > 0, n % first == 0
   claim if n / first % second == 0 { n % (first * second) == 0 }
-
-  multiple_divides(n / first / second, first * second)
-}
-
-proof fn divisor_of_divisor(n: Int, middle: Int, small: Int) {
-  require n >= 0, middle > 0, small > 0, n % middle == 0, middle % small == 0
-  claim n % small == 0
-
-  multiple_divides(n / middle * (middle / small), small)
 }
 
 // How far it is from a to b, times both their scales.
@@ -96,8 +86,6 @@ proof fn one_point_divides(p: Point, q: Point, a: Plot, b: Plot, at_a: Int, at_b
   } by {
     prove across(p, q) * (at_a + at_b) == 0
     prove down(p, q) * (at_a + at_b) == 0
-    sign_of_product(across(p, q), at_a + at_b)
-    sign_of_product(down(p, q), at_a + at_b)
     a_place_has_one_point(p, q)
   }
 }
@@ -107,8 +95,6 @@ proof fn balance_is_in_line(point: Point, a: Plot, b: Plot, at_a: Int, at_b: Int
   claim turn(Point.of(a), Point.of(b), point) == 0
 
   prove turn(Point.of(a), Point.of(b), point) * (at_a + at_b) == 0
-
-  sign_of_product(turn(Point.of(a), Point.of(b), point), at_a + at_b)
 }
 
 // This is positive if a, b and c go round clockwise, and 0 if they're in line.
@@ -160,11 +146,8 @@ proof fn crossing_divides_by_offsets(point: Point, a: Plot, b: Plot, c: Plot, d:
 
   prove are_parallel(a, b, c, d) == (before == after)
   prove are_parallel(a, b, c, d) == (offset(c, a, b) == offset(d, a, b))
-  between_by_signs(point, Point.of(a), Point.of(b))
   between_by_signs(point, Point.of(c), Point.of(d))
   lines_meet_at_balance(point, a, b, c, d)
-  sign_of_product(before, after)
-  sign_of_product(offset(c, a, b), offset(d, a, b))
   if balances(point, a, b, after, -before) and before != after {
     balance_is_partway(point, a, b, after, -before)
     balance_is_partway(point, c, d, offset(d, a, b), -offset(c, a, b))

@@ -42,7 +42,6 @@ proof fn turn_by_directions(center: Point, a: Point, b: Point) {
   spec cross = across(center, a) * down(center, b) - down(center, a) * across(center, b)
   claim turn(center, a, b).sign() == cross.sign()
 
-  prove turn(center, a, b) * center.scale == cross
   sign_of_product(turn(center, a, b), center.scale)
 }
 
@@ -61,7 +60,6 @@ proof fn between_by_order(point: Point, a: Point, b: Point) {
   claim point.is_between(a, b) == (turn(a, b, point) == 0 and are_in_order(a, point, b))
 
   between_by_signs(point, a, b)
-  prove turn(a, b, point) == turn(point, a, b)
   in_line_by_signs(point, a, b)
 }
 
@@ -73,6 +71,8 @@ proof fn one_line_through(from: Point, to: Point, a: Point, b: Point, c: Point) 
   (off_a, off_b, off_c) = (turn(from, to, a), turn(from, to, b), turn(from, to, c))
   prove turn(a, b, c) * across(from, to)
     == off_a * across(b, c) + off_b * across(c, a) + off_c * across(a, b)
+
+  // That says nothing if the line is upright, but then this does.
   prove turn(a, b, c) * down(from, to)
     == off_a * down(b, c) + off_b * down(c, a) + off_c * down(a, b)
   sign_of_product(turn(a, b, c), across(from, to))
@@ -248,7 +248,6 @@ pub proof fn parallel_run_covers_or_ends(
   stretch_of_a_run(start, end, from, to, shared)
   between_by_order(shared, start, end)
   between_by_order(from, start, end)
-  between_by_order(to, start, end)
   between_by_order(shared, first, last)
   one_comes_first(shared, first)
   one_comes_first(shared, start)

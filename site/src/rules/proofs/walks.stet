@@ -35,7 +35,6 @@ proof fn strand_is_paved(along: [Point], strand: Strand, strands: [Strand]) {
   require strands.has(strand), lists_junctions(along, strand, strands)
   claim is_paved(strand, strands)
 
-  unfold is_paved(strand, strands)
   prove every from: Point {
     every to: Point {
       if is_junction(from, strands) and from != to and runs_along(strand, from, to) {
@@ -79,8 +78,6 @@ proof fn ends_are_junctions(strand: Strand, strands: [Strand]) {
     and is_junction(last, strands)
     and runs_along(strand, first, last)
 
-  unfold is_junction(first, strands)
-  unfold is_junction(last, strands)
   points.run_includes_its_ends(first, last)
 }
 
@@ -88,8 +85,6 @@ proof fn road_runs_both_ways(from: Point, to: Point, strands: [Strand]) {
   require is_road(from, to, strands)
   claim is_road(to, from, strands) and from != to and is_junction(to, strands)
 
-  unfold is_road(from, to, strands)
-  unfold is_road(to, from, strands)
   prove every point: Point { point.is_between(from, to) == point.is_between(to, from) } by {
     points.run_is_reversible(from, to, point)
   }
@@ -100,7 +95,6 @@ proof fn roads_part_ways(from: Point, a: Point, b: Point, strands: [Strand]) {
   claim are_one_direction(from, a, b) == (a == b)
   claim not (from.sees_first(a, b) and from.sees_first(b, a))
 
-  unfold is_road(from, a, strands)
   unfold is_road(from, b, strands)
   points.only_one_direction_ties(from, a, b)
 }
@@ -148,8 +142,6 @@ proof fn previous_exit_is_sharpest(
       corner_goes_by_direction(exit, point, from, corner, to)
     }
   }
-
-  unfold is_sharpest_turn(from, corner, to, strands)
 }
 
 // A road leads on to just one road, and just one leads on to it.
@@ -195,7 +187,6 @@ proof fn only_the_start_comes_again(trail: [Side], next: Side, strands: [Strand]
   require is_trail(trail, strands), trail.size > 0, leads_on(trail[trail.size - 1], next, strands)
   claim next == trail[0] or is_trail(trail + [next], strands)
 
-  unfold is_sharpest_turn(trail[trail.size - 1].0, next.0, next.1, strands)
   if trail.find(next) is some(i) and i > 0 {
     turns_pair_off(trail[i - 1].0, trail[trail.size - 1].0, next.0, next.1, next.1, strands)
   }
@@ -223,11 +214,7 @@ spec fn all_roads(map: RoadMap) -> [Side] {
 
 pub proof fn circuit_keeps_to_the_strands(sides: [Side], strands: [Strand]) {
   require is_circuit(sides, strands)
-  claim every side in sides { are_joined(side.0, side.1, strands) } by {
-    road_is_on_a_strand(side.0, side.1, strands)
-  }
-
-  circuit_keeps_to_the_roads(sides, strands)
+  claim every side in sides { are_joined(side.0, side.1, strands) }
 }
 
 proof fn circuit_keeps_to_the_roads(sides: [Side], strands: [Strand]) {
@@ -235,25 +222,18 @@ proof fn circuit_keeps_to_the_roads(sides: [Side], strands: [Strand]) {
   claim sides.size > 0 and every side in sides { is_road(side.0, side.1, strands) }
 
   unfold is_circuit(sides, strands)
-  prove every i, side in sides { is_road(side.0, side.1, strands) } by {
-    unfold is_sharpest_turn(side.0, side.1, sides[points.next_round(i, sides.size)].1, strands)
-  }
 }
 
 pub proof fn circuit_keeps_strands_out(sides: [Side], strands: [Strand]) {
   require is_circuit(sides, strands)
   claim keeps_strands_out(sides, strands)
 
-  circuit_keeps_to_the_roads(sides, strands)
   prove every side in sides { is_uncut(side.0, side.1, strands) } by {
     road_is_uncut(side.0, side.1, strands)
   }
 
-  unfold is_circuit(sides, strands)
   prove every i, (from, corner) in sides {
     is_clear_corner(from, corner, sides[points.next_round(i, sides.size)].1, strands)
-  } by {
-    unfold is_sharpest_turn(from, corner, sides[points.next_round(i, sides.size)].1, strands)
   }
 }
 
@@ -267,7 +247,8 @@ proof fn road_is_uncut(from: Point, to: Point, strands: [Strand]) {
     }
   } by {
     road_runs_both_ways(from, to, strands)
-    points.run_is_reversible(from, to, point)
+
+    // The strand reaches both ends, since the road can be taken from either.
     strand_on_a_road_reaches_its_start(from, to, point, strand, strands)
     strand_on_a_road_reaches_its_start(to, from, point, strand, strands)
   }
@@ -285,7 +266,6 @@ proof fn strand_on_a_road_reaches_its_start(
   require points.is_partway(point, from, to), passes_through(strand, point)
   claim passes_through(strand, from)
 
-  unfold is_road(from, to, strands)
   if strands.first_where(it => runs_along(it, from, to)) is some(own) {
     points.stretch_of_a_run(Point.of(own.from), Point.of(own.to), from, to, point)
     ends_are_junctions(strand, strands)
@@ -298,7 +278,6 @@ proof fn strands_cross_at_junctions(a: Strand, b: Strand, point: Point, strands:
   require strands.has(a), strands.has(b), passes_through(a, point), passes_through(b, point)
   claim is_junction(point, strands) or points.are_parallel(a.from, a.to, b.from, b.to)
 
-  unfold is_junction(point, strands)
   unfold points.is_crossing(point, a.from, a.to, b.from, b.to)
   unfold points.is_crossing(point, b.from, b.to, a.from, a.to)
 }
