@@ -43,6 +43,16 @@ pub fn Point.column(self) -> F64 { F64(@x) / F64(@scale) }
 
 pub fn Point.row(self) -> F64 { F64(@y) / F64(@scale) }
 
+// How far it is from a to b, times both their scales.
+spec fn across(a: Point, b: Point) -> Int { b.x * a.scale - a.x * b.scale }
+
+spec fn down(a: Point, b: Point) -> Int { b.y * a.scale - a.y * b.scale }
+
+// This is positive if a, b and c go round clockwise, and 0 if they're in line.
+spec fn turn(a: Point, b: Point, c: Point) -> Int {
+  c.y * across(a, b) - c.x * down(a, b) + c.scale * (a.x * b.y - b.x * a.y)
+}
+
 fn compare_columns(a: Point, b: Point) -> Int { (a.x * b.scale - b.x * a.scale).sign() }
 
 fn compare_rows(a: Point, b: Point) -> Int { (a.y * b.scale - b.y * a.scale).sign() }
@@ -204,7 +214,7 @@ pub fn signed_area(corners: [Point]) -> Int {
   (sides(corners).sum(specks_swept) + specks_per_unit / 2).floor_div(specks_per_unit)
 }
 
-// The shoelace formula, to the nearest square micrometer.
+// The shoelace formula, rounded to a square micrometer.
 pub spec fn area_within(corners: [Point]) -> Int {
   (sides_of(corners).sum(specks_swept) + specks_per_unit / 2).floor_div(specks_per_unit)
 }

@@ -1,4 +1,5 @@
-// The strands as a map of roads, with a junction wherever they cross, touch or end.
+// The strands as a map of roads, with a junction wherever they cross, touch or end. The
+// definitions that the claims use come first, and the code begins at `tangles`.
 import ./points { Point, Side, sides_of }
 import ./threads { Strand }
 
@@ -85,30 +86,6 @@ pub spec fn is_circuit(sides: [Side], strands: [Strand]) -> Bool {
   }
 }
 
-// The places where strands cross. Several strands that cross at one place make one tangle.
-pub fn tangles(strands: [Strand]) -> List<Point> {
-  claim every point: Point { result.has(point) == is_tangle(point, strands) }
-  claim result.all_distinct(it => it)
-
-  var found = Set<Point>()
-  for i, a in strands {
-    for j, b in strands[..i] {
-      invariant every point: Point {
-        found.has(point)
-          == (is_tangle(point, strands[..i]) or any k in 0..j { cross_at(point, a, strands[k]) })
-      }
-
-      if points.crossing(a.from, a.to, b.from, b.to) is some(point) { found.add(point) }
-    }
-  }
-
-  found.keys()
-}
-
-pub fn passes_through(strand: Strand, point: Point) -> Bool {
-  point.is_between(Point.of(strand.from), Point.of(strand.to))
-}
-
 // A circuit that goes clockwise has its inside on the right, so no strand comes in off its roads.
 pub spec fn is_block(corners: [Point], strands: [Strand]) -> Bool {
   is_circuit(sides_of(corners), strands) and points.area_within(corners) > 0
@@ -147,6 +124,30 @@ pub spec fn are_apart(found: [List<Point>]) -> Bool {
 
 pub spec fn share_a_side(a: [Side], b: [Side]) -> Bool {
   any side in a { b.has(side) }
+}
+
+// The places where strands cross. Several strands that cross at one place make one tangle.
+pub fn tangles(strands: [Strand]) -> List<Point> {
+  claim every point: Point { result.has(point) == is_tangle(point, strands) }
+  claim result.all_distinct(it => it)
+
+  var found = Set<Point>()
+  for i, a in strands {
+    for j, b in strands[..i] {
+      invariant every point: Point {
+        found.has(point)
+          == (is_tangle(point, strands[..i]) or any k in 0..j { cross_at(point, a, strands[k]) })
+      }
+
+      if points.crossing(a.from, a.to, b.from, b.to) is some(point) { found.add(point) }
+    }
+  }
+
+  found.keys()
+}
+
+pub fn passes_through(strand: Strand, point: Point) -> Bool {
+  point.is_between(Point.of(strand.from), Point.of(strand.to))
 }
 
 // The clockwise outline of every block of the map.

@@ -64,11 +64,6 @@ proof fn factors_multiply(n: Int, first: Int, second: Int) {
   claim if n / first % second == 0 { n % (first * second) == 0 }
 }
 
-// How far it is from a to b, times both their scales.
-spec fn across(a: Point, b: Point) -> Int { b.x * a.scale - a.x * b.scale }
-
-spec fn down(a: Point, b: Point) -> Int { b.y * a.scale - a.y * b.scale }
-
 // Whether weights at a and b would balance at this point.
 spec fn balances(point: Point, a: Plot, b: Plot, at_a: Int, at_b: Int) -> Bool {
   across(Point.of(a), point) * at_a + across(Point.of(b), point) * at_b == 0
@@ -95,11 +90,6 @@ proof fn balance_is_in_line(point: Point, a: Plot, b: Plot, at_a: Int, at_b: Int
   claim turn(Point.of(a), Point.of(b), point) == 0
 
   prove turn(Point.of(a), Point.of(b), point) * (at_a + at_b) == 0
-}
-
-// This is positive if a, b and c go round clockwise, and 0 if they're in line.
-spec fn turn(a: Point, b: Point, c: Point) -> Int {
-  c.y * across(a, b) - c.x * down(a, b) + c.scale * (a.x * b.y - b.x * a.y)
 }
 
 spec fn are_opposed(a: Int, b: Int) -> Bool { min(a, b) <= 0 <= max(a, b) }
