@@ -81,7 +81,14 @@ proof fn dot_is_bounded(ax: Int, ay: Int, bx: Int, by: Int, a: Int, b: Int) {
 
   // This is Lagrange's identity.
   prove dot * dot + cross * cross == (ax * ax + ay * ay) * (bx * bx + by * by)
-  mul_monotonic(ax * ax + ay * ay, a * a, bx * bx + by * by)
+
+  // Dropping the square of `cross` and raising each factor to its bound gives Cauchy's inequality.
+  prove dot * dot <= (a * b) * (a * b) by {
+    squares_keep_order(0, cross.abs())
+    mul_monotonic(ax * ax + ay * ay, a * a, bx * bx + by * by)
+    mul_monotonic(bx * bx + by * by, b * b, a * a)
+  }
+
   squares_keep_order(a * b + 1, dot)
 }
 
