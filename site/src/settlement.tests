@@ -76,3 +76,8 @@ test "a blue ring still brings a China-mark when red runs along its base too" {
   expect tab.texts(css(".residents li")) == ["China-mark 3 sides 4.0 cm²"]
   expect tab.name_of(css(".walls")) == "red, blue"
 }
+
+test "a space that's both red and blue all the way round gets the later of the two kinds" {
+  tab = open_back("cottage C3 E5 C5 E3 pond B2 F6 F5 B5 B6 F2")
+  expect tab.texts(css(".residents li"))[0] == "China-mark 3 sides 4.0 cm²"
+}
