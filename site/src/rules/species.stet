@@ -15,8 +15,33 @@ pub table Species | label: Str     | haunt: Str {
   oak_eggar       | "Oak Eggar"    | "Brown all the way round"
 }
 
-// If a space suits several kinds, it gets the one that comes last in the table.
+// What the moth book says that each kind wants.
+spec fn is_haunt_of(kind: Species, space: Space) -> Bool {
+  match kind {
+    :muslin => true
+    :emperor => space.area >= 40 * square_cm
+    :pygmy => space.area <= square_cm
+    :lace_border => space.side_count() >= 6
+    :garden_tiger => space.dyes().size >= 4
+    :cinnabar => is_ringed_by(:red, space)
+    :china_mark => is_ringed_by(:blue, space)
+    :emerald => is_ringed_by(:green, space)
+    :brimstone => is_ringed_by(:gold, space)
+    :oak_eggar => is_ringed_by(:brown, space)
+  }
+}
+
+spec fn is_ringed_by(dye: Dye, space: Space) -> Bool {
+  every wall in space.walls { wall.has(dye) }
+}
+
 pub fn Species.living_in(space: Space) -> Species {
+  // A space gets a kind that it suits, and if it suits several, the last of them in the book.
+  claim is_haunt_of(result, space)
+  claim every kind: Species {
+    if is_haunt_of(kind, space) { Int(kind) <= Int(result) }
+  }
+
   if space.ringing_dye() is some(dye) { return fond_of(dye) }
   if space.dyes().size >= 4 { return :garden_tiger }
   if space.side_count() >= 6 { return :lace_border }
