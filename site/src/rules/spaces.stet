@@ -125,19 +125,17 @@ fn dyes_along(from: Point, to: Point, strands: [Strand]) -> List<Dye> {
 
 pub fn Space.dyes(self) -> List<Dye> { Dye.all.filter(dye => @walls.any(wall => wall.has(dye))) }
 
-// A color that runs the whole way round, if there is one.
+// The last of the colors that run the whole way round, if any does.
 pub fn Space.ringing_dye(self) -> Dye? {
   claim if result is some(dye) {
     every wall in @walls { wall.has(dye) }
   }
 
-  claim if result is none {
-    every dye: Dye {
-      any wall in @walls { not wall.has(dye) }
-    }
+  claim every dye: Dye {
+    if @walls.all(wall => wall.has(dye)) { result is some(last) and Int(dye) <= Int(last) }
   }
 
-  Dye.all.first_where(dye => @walls.all(wall => wall.has(dye)))
+  Dye.all.last_where(dye => @walls.all(wall => wall.has(dye)))
 }
 
 pub fn Space.side_count(self) -> Int { points.count_bends(@corners) }
