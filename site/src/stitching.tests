@@ -102,6 +102,13 @@ test "a tab that slept through another's stitch doesn't erase it" {
   expect plan_in(tab) == "pond D4 cottage C3"
 }
 
+test "a tab that slept on the example asks before it unpicks another tab's village" {
+  tab = open_tab("/")
+  tab.store(:local, "village", "pond D4 D5", is_heard: false)
+  tab.click("Fresh cloth")
+  expect plan_in(tab) == "pond D4 D5" and tab.is_visible("Unpick the whole village?")
+}
+
 test "a cottage's roof reaches out when another is stitched beside it" {
   tab = open_village("cottage D4")
   roof = css(".motif[transform='translate(-55,-55)'] .shade-middling .over")
