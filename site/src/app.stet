@@ -2,6 +2,7 @@ import widgets/dialog
 import widgets/shortcuts
 import widgets/toasts
 import widgets/tooltips
+import ./cloth
 import ./commands
 import ./hoop
 import ./views/errands { Errands }
@@ -9,6 +10,9 @@ import ./views/moth_book { MothBook }
 import ./views/notes { BackNotes }
 import ./views/stage { Stage }
 import ./views/workbox { Workbox }
+
+// A tab that was asleep may show an old village, so nothing changes the work without a fresh look.
+claim before cloth.mount(_) { cloth.latest() returned _ }
 
 view Page() {
   var listener = shortcuts.Listener()

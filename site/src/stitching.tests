@@ -1,4 +1,5 @@
 import test_tabs { css, open_tab, role }
+import ./rules/helpers { planned }
 import ./visits { open_village, plan_in, remark, skein }
 
 with test_tabs
@@ -107,6 +108,31 @@ test "a tab that slept on the example asks before it unpicks another tab's villa
   tab.store(:local, "village", "pond D4 D5", is_heard: false)
   tab.click("Fresh cloth")
   expect plan_in(tab) == "pond D4 D5" and tab.is_visible("Unpick the whole village?")
+}
+
+test "whatever is pressed in a tab that slept, another tab's motifs stay on the cloth" {
+  set_time_limit(120s)
+  tab = open_tab("/")
+  theirs = "pond A4 H4 B4 lane E8"
+  steps = each(
+    "sleep; E1, bare",
+    "sleep; Unpick; C1, tree",
+    "sleep; Fresh cloth",
+    "D1, bare; sleep; Undo",
+    "D1, bare; Undo; sleep; Redo",
+    "Turn it over; sleep; Shuffle",
+    "Turn it over; sleep; Save thread",
+  )
+  for step in steps.split_text("; ") {
+    if step == "sleep" {
+      tab.store(:local, "village", theirs, is_heard: false)
+    } else {
+      tab.click(step)
+    }
+  }
+
+  kept = planned(plan_in(tab) else "")
+  expect planned(theirs).all(placed => kept.has(placed))
 }
 
 test "a cottage's roof reaches out when another is stitched beside it" {
