@@ -23,7 +23,6 @@ live saved = storage.slot(
 )
 
 pub live sampler = plans.follow(@saved.value) else panic("a plan is checked when it's loaded")
-pub live has_own_work = @saved.value != example and not @sampler.placements.is_empty()
 pub live can_undo = @history.can_undo()
 pub live can_redo = @history.can_redo()
 
@@ -36,6 +35,8 @@ pub fn latest() -> Sampler {
   @saved.read_again()
   @sampler
 }
+
+pub fn has_own_work() -> Bool { not latest().placements.is_empty() and @saved.value != example }
 
 // Puts this in the hoop, as one step that can be undone.
 pub fn mount(next: Sampler) {

@@ -32,7 +32,7 @@ fn offer(plan: Str) {
     kind: :warning,
   )
 
-  if cloth.has_own_work and shared != cloth.sampler {
+  if cloth.has_own_work() and shared != cloth.sampler {
     detail = "It takes the place of yours. Undo brings yours back until you leave this page."
     is_wanted = await dialog.confirm(
       "Open the shared village?",

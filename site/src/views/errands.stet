@@ -10,7 +10,7 @@ import ./help { Help }
 action start_afresh() {
   skip if running
 
-  if cloth.has_own_work {
+  if cloth.has_own_work() {
     detail = "Your moth book is kept. Undo brings the village back until you leave this page."
     is_sure =
       await dialog.confirm("Unpick the whole village?", detail: detail, accept: "Unpick it all")
