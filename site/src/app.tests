@@ -21,6 +21,17 @@ test "a fresh cloth asks first, unless the village is only the example" {
   expect tab.is_visible(role(:img, "A village of 0 motifs")) and tab.is_disabled("Fresh cloth")
 }
 
+test "the example isn't someone's own work, however they came back to it" {
+  tab = open_tab("/")
+  for step in each("D1, bare; Undo", "D1, bare; Unpick; D1, cottage").split_text("; ") {
+    tab.click(step)
+  }
+
+  if each(false, true) { tab.reload() }
+  tab.click("Fresh cloth")
+  expect tab.is_visible(role(:img, "A village of 0 motifs"))
+}
+
 test "the help gives the rules, and holds the keys while it's open" {
   tab = open_tab("/")
   tab.click("Help")
