@@ -5,18 +5,19 @@ import ./rules/plans
 import ./rules/sampler { Sampler }
 
 // A first visit finds a village already begun, so that there's something to turn over.
-const example = """
+const example_plan = """
   lane D3 D4 D5 tree G2 lane C4 hedge G7 wheat H3 lane B4 beehive B5 E7 hedge F7 cottage B3
   hedge G6 tree A5 chapel D2 wheat G3 tree C1 windmill F2 cottage C3 pond C6 B6 C7 well E3
   cottage F5
   """
+const example = plans.follow(example_plan) else panic("the example keeps the rules")
 
 var history = undo.History<Text>.new()
 
 // Undo mustn't erase what another tab has stitched since.
 live saved = storage.slot(
   "village",
-  Text(example),
+  plans.write(example),
   from_text: checked_plan,
   to_text: plain_plan,
   on.outside_change: @history.clear(),
@@ -36,7 +37,10 @@ pub fn latest() -> Sampler {
   @sampler
 }
 
-pub fn has_own_work() -> Bool { not latest().placements.is_empty() and @saved.value != example }
+pub fn has_own_work() -> Bool {
+  work = latest()
+  work != example and not work.placements.is_empty()
+}
 
 // Puts this in the hoop, as one step that can be undone.
 pub fn mount(next: Sampler) {
