@@ -65,3 +65,16 @@ test "nothing panics under random use" {
   set_time_limit(120s)
   open_tab("/").run_random_steps(60)
 }
+
+test "a village and a moth book that an earlier version saved are carried on" {
+  tab = test_tabs.open_blank_tab()
+  tab.store(:local, "village", "cottage C3 E5 C5")
+  tab.store(:local, "moth-book", `{"seen":["emperor"]}`)
+  tab.visit("/")
+  for step in ["E3, bare", "Undo", "Redo", "Turn it over"] { tab.click(step) }
+
+  test_tabs.wait(2s)
+  tab.reload()
+  expect visits.plan_in(tab) == "cottage C3 E5 C5 E3"
+  expect tab.texts(css(".seen b")) == ["Emperor", "Cinnabar"]
+}

@@ -14,10 +14,16 @@ const example = plans.follow(example_plan) else panic("the example keeps the rul
 
 var history = undo.History<Text>.new()
 
+// Earlier versions of the page saved the village here, where a crash can take the last minute of
+// it.
+live saved_before =
+  storage.slot("village", plans.write(example), from_text: checked_plan, to_text: plain_plan)
+
 // Undo mustn't erase what another tab has stitched since.
 live saved = storage.slot(
   "village",
-  plans.write(example),
+  @saved_before.value,
+  area: :unsent,
   from_text: checked_plan,
   to_text: plain_plan,
   on.outside_change: @history.clear(),

@@ -11,7 +11,9 @@ const landing_time = 1.5s
 
 data Book is Json { seen: List<Species> = [] }
 
-live book = storage.slot("moth-book", Book {})
+// Earlier versions of the page saved the book here, where a crash can take the last minute of it.
+live book_before = storage.slot("moth-book", Book {})
+live book = storage.slot("moth-book", @book_before.value, area: :unsent)
 
 pub live seen = Species.all.filter(kind => @book.value.seen.has(kind))
 

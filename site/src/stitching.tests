@@ -98,14 +98,14 @@ test "a damaged save gives way to the example" {
 
 test "a tab that slept through another's stitch doesn't erase it" {
   tab = open_village("")
-  tab.store(:local, "village", "pond D4", is_heard: false)
+  tab.store(:unsent, "village", "pond D4", is_heard: false)
   tab.click("C3, bare")
   expect plan_in(tab) == "pond D4 cottage C3"
 }
 
 test "a tab that slept on the example asks before it unpicks another tab's village" {
   tab = open_tab("/")
-  tab.store(:local, "village", "pond D4 D5", is_heard: false)
+  tab.store(:unsent, "village", "pond D4 D5", is_heard: false)
   tab.click("Fresh cloth")
   expect plan_in(tab) == "pond D4 D5" and tab.is_visible("Unpick the whole village?")
 }
@@ -125,7 +125,7 @@ test "whatever is pressed in a tab that slept, another tab's motifs stay on the 
   )
   for step in steps.split_text("; ") {
     if step == "sleep" {
-      tab.store(:local, "village", theirs, is_heard: false)
+      tab.store(:unsent, "village", theirs, is_heard: false)
     } else {
       tab.click(step)
     }

@@ -1,11 +1,11 @@
 // Helpers for the page's tests.
-import test_tabs { BrowserTab, css, open_blank_tab, wait }
+import test_tabs { BrowserTab, css, open_tab, wait }
 
 // Opens the page with this plan already in the hoop.
 pub fn open_village(plan: Str) -> BrowserTab {
-  tab = open_blank_tab()
-  tab.store(:local, "village", plan)
-  tab.visit("/")
+  tab = open_tab("/")
+  tab.store(:unsent, "village", plan, is_heard: false)
+  tab.reload()
   tab
 }
 
@@ -16,7 +16,7 @@ pub fn open_back(plan: Str) -> BrowserTab {
   tab
 }
 
-pub fn plan_in(tab: BrowserTab) -> Text? { tab.stored(:local, "village") }
+pub fn plan_in(tab: BrowserTab) -> Text? { tab.stored(:unsent, "village") }
 
 pub fn remark(tab: BrowserTab) -> Text { tab.texts(css(".remark")).join("") }
 
