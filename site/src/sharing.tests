@@ -32,3 +32,11 @@ test "a link that was cut short changes nothing" {
   tab.visit("/?village=tree-C3-cott")
   expect tab.has_text(css(".toast"), "That link is frayed") and plan_in(tab) == "pond D4"
 }
+
+test "a link that has lost its last motif isn't opened as a smaller village" {
+  tab = open_village("cottage C3 E5 C5 E3")
+  tab.click("Copy link")
+  query = tab.copied()?.cut('?').1 else panic("no link was copied")
+  friend = open_tab("/?{query.cut_last('-').0}", browser: "friend")
+  expect plan_in(friend) is none and friend.has_text(css(".toast"), "That link is frayed")
+}
