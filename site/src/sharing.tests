@@ -1,4 +1,6 @@
 import test_tabs { css, open_tab, role }
+import ./rules/helpers { scattered }
+import ./rules/plans
 import ./visits { open_village, plan_in }
 
 with test_tabs
@@ -39,4 +41,17 @@ test "a link that has lost its last motif isn't opened as a smaller village" {
   query = tab.copied()?.cut('?').1 else panic("no link was copied")
   friend = open_tab("/?{query.cut_last('-').0}", browser: "friend")
   expect plan_in(friend) is none and friend.has_text(css(".toast"), "That link is frayed")
+}
+
+test "a copied link opens its own village, and if it's cut anywhere it opens none" {
+  set_time_limit(120s)
+  plan = plans.write(scattered(u64(each(0..2)), 4))
+  tab = open_village(plan)
+  tab.click("Copy link")
+  query = tab.copied()?.cut('?').1 else panic("no link was copied")
+  tab.store(:unsent, "village", "")
+  for size in 0..=query.size {
+    tab.visit("/?{query.first_bytes(size)}")
+    expect plan_in(tab) == if size == query.size { plan } else { "" }
+  }
 }
