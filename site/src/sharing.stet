@@ -1,16 +1,20 @@
-// A village travels in a link, as its plan with hyphens between the words.
+// A village travels in a link, as its plan with hyphens between the words. The number of motifs
+// goes ahead of the plan, since a plan that has lost its end still makes a village.
 import browser
 import router
 import widgets/dialog
 import widgets/toasts
 import ./cloth
 import ./rules/plans
+import ./rules/plots { Plot }
+import ./rules/sampler { Sampler }
 
 pub action copy_link() {
   skip if running
 
   page_address = window.location.origin + window.location.pathname
-  link = "{page_address}?village={plans.write(cloth.sampler).replace(" ", "-")}"
+  plan = plans.write(cloth.sampler).replace(" ", "-")
+  link = "{page_address}?motifs={cloth.sampler.placements.size}&village={plan}"
   if await Clipboard.write(link) {
     toasts.show("Copied a link to this village, moths and all.")
   } else {
@@ -19,19 +23,32 @@ pub action copy_link() {
 }
 
 task open_link {
-  plan = router.query("village") else return
-  await offer(plan.replace("-", " "))
+  (motifs, plan) = (router.query("motifs"), router.query("village"))
+  if motifs is none and plan is none { return }
+  if village_in(plan else "", motifs) is some(shared) {
+    await offer(shared)
+  } else {
+    toasts.show("That link is frayed, so its village can't be stitched.", kind: :warning)
+  }
 
   // Otherwise a reload would offer the village again, in place of any work done on it since.
   router.replace("/")
 }
 
-fn offer(plan: Str) {
-  shared = plans.follow(plan) else return toasts.show(
-    "That link is frayed, so its village can't be stitched.",
-    kind: :warning,
-  )
+// Returns none for a link that's garbled or cut short. An older link has no number of motifs, but
+// a whole one still ends with a plot.
+fn village_in(plan: Str, motifs: Str?) -> Sampler? {
+  shared = try plans.follow(plan.replace("-", " "))
+  is_whole = if motifs is some(count) {
+    count.to_int() == shared.placements.size
+  } else {
+    Plot.named(plan.cut_last('-').1 else "") is not none
+  }
 
+  if is_whole { shared } else { none }
+}
+
+fn offer(shared: Sampler) {
   if cloth.has_own_work() and shared != cloth.sampler {
     detail = "It takes the place of yours. Undo brings yours back until you leave this page."
     is_wanted = await dialog.confirm(

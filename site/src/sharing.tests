@@ -29,9 +29,10 @@ test "a link asks before it takes the place of someone's own work" {
   expect plan_in(tab) == "pond D4"
 }
 
-test "a link that was cut short changes nothing" {
+test "an older link that was cut short before a plot changes nothing" {
   tab = open_village("pond D4")
-  tab.visit("/?village=tree-C3-cott")
+  older = each("tree-C3-cott", "tree-C3-cottage", "tree-C3-", "tree", "")
+  tab.visit("/?village={older}")
   expect tab.has_text(css(".toast"), "That link is frayed") and plan_in(tab) == "pond D4"
 }
 
