@@ -67,3 +67,13 @@ test "someone at the keyboard can look at the back, and go on from the same plot
 
   expect plan_in(tab) == "cottage C3 D3"
 }
+
+test "pressing Turn it over twice from the keyboard stitches nothing" {
+  tab = open_village("")
+  tab.press_in("C3, bare", "t")
+  wait(1s)
+  tab.press_in("Turn it over", "enter")
+  wait(1s)
+  tab.press("enter")
+  expect plan_in(tab) == "" and tab.count(css(".turned")) == 1
+}
