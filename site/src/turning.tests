@@ -77,3 +77,25 @@ test "pressing Turn it over twice from the keyboard stitches nothing" {
   tab.press("enter")
   expect plan_in(tab) == "" and tab.count(css(".turned")) == 1
 }
+
+test "a control that has the focus keeps it when the front comes round" {
+  set_time_limit(120s)
+  tab = open_village("")
+  tab.press_in("C3, bare", "t")
+  wait(1s)
+  (control, key) = each(("Pond", "enter"), ("Unpick", "space"), ("Help", "t"), ("Tree", "3"))
+  tab.press_in(control, key)
+  wait(1s)
+  expect tab.count(css(".turned")) == 0 and tab.is_focused(control)
+}
+
+test "the focus goes back to the plot if its control went with the back, or it had none" {
+  set_time_limit(120s)
+  tab = open_village("cottage D4 E5")
+  tab.press_in("C3, bare", "t")
+  wait(1s)
+  if each(false, true) { tab.focus("Shuffle") }
+  tab.press(each("t", "3"))
+  wait(1s)
+  expect tab.is_focused("C3, bare")
+}
