@@ -25,13 +25,14 @@ pub view PlotButtons() {
   var tab_stop = Plot { column: 4, row: 3 }
   var keeps_focus = false
 
-  // Turning the hoop takes the focus away, so it's given back once the front is showing again.
+  // Turning the hoop takes the focus away, so it's given back once the front is showing again,
+  // unless the player has gone to another button by then.
   task restore_focus {
     run while not hoop.is_turned
 
     if not @keeps_focus { return }
     await sleep(turning_time)
-    Window.focus("plot-{@tab_stop.name()}")
+    if Window.find("button:focus", "id").is_empty() { Window.focus("plot-{@tab_stop.name()}") }
   }
 
   <div class="plots" class.unpicking={needle.tool == :unpick} role="group" aria-label="Plots">
