@@ -5,11 +5,14 @@ import widgets/tooltips
 import ./cloth
 import ./commands
 import ./hoop
+import ./sharing { BrowserCopier, Copier }
 import ./views/errands { Errands }
 import ./views/moth_book { MothBook }
 import ./views/notes { BackNotes }
 import ./views/stage { Stage }
 import ./views/workbox { Workbox }
+
+with Copier = BrowserCopier {}
 
 // A tab that was asleep may show an old village, so nothing changes the work without a fresh look.
 claim before cloth.mount(_) { cloth.latest() returned _ }

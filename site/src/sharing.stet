@@ -9,13 +9,26 @@ import ./rules/plans
 import ./rules/plots { Plot }
 import ./rules/sampler { Sampler }
 
+// The clipboard is behind a port of the page's own, so that a test can have it refuse.
+pub port Copier {
+  write(text: Str) within forever -> copied | refused
+}
+
+pub data BrowserCopier {}
+
+pub BrowserCopier is Copier {
+  fn write(self, text: Str) -> Copier.write {
+    if await Clipboard.write(text) { :copied } else { :refused }
+  }
+}
+
 pub action copy_link() {
   skip if running
 
   page_address = window.location.origin + window.location.pathname
   plan = plans.write(cloth.sampler).replace(" ", "-")
   link = "{page_address}?motifs={cloth.sampler.placements.size}&village={plan}"
-  if await Clipboard.write(link) {
+  if await Copier.write(link) is :copied {
     toasts.show("Copied a link to this village, moths and all.")
   } else {
     toasts.show("This browser wouldn't copy the link, so here it is: {link}", duration: 0s)

@@ -56,3 +56,19 @@ test "a copied link opens its own village, and if it's cut anywhere it opens non
     expect plan_in(tab) == if size == query.size { plan } else { "" }
   }
 }
+
+type RefusingCopier {}
+
+RefusingCopier is Copier {
+  fn write(self, _text: Str) -> Copier.write { :refused }
+}
+
+test "a link that the browser won't copy is put in a field" with Copier = RefusingCopier {} {
+  tab = open_village("pond D4")
+  tab.press_in("Copy link", "enter")
+  expect tab.has_text(css("body"), "This browser wouldn't copy the link")
+  expect tab.count(role(:field)) == 1 and tab.is_focused(role(:field))
+  expect tab.value(role(:field)).ends_with("/?motifs=1&village=pond-D4")
+  tab.press("escape")
+  expect tab.count(role(:field)) == 0 and tab.is_focused("Copy link")
+}
