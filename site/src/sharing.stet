@@ -22,6 +22,9 @@ pub BrowserCopier is Copier {
   }
 }
 
+// A link that the player has to copy by hand.
+pub var uncopied_link: Text? = none
+
 pub action copy_link() {
   skip if running
 
@@ -31,9 +34,11 @@ pub action copy_link() {
   if await Copier.write(link) is :copied {
     toasts.show("Copied a link to this village, moths and all.")
   } else {
-    toasts.show("This browser wouldn't copy the link, so here it is: {link}", duration: 0s)
+    @uncopied_link = link
   }
 }
+
+pub fn forget_link() { @uncopied_link = none }
 
 task open_link {
   (motifs, plan) = (router.query("motifs"), router.query("village"))

@@ -1,2 +1,5 @@
 .errands { display: flex; flex-wrap: wrap; margin: 0.5rem -0.45rem 0; }
-button { padding-inline: 0.45rem; }
+.errands button { padding-inline: 0.45rem; }
+
+.uncopied { display: grid; gap: 0.75rem; }
+.uncopied button { justify-self: end; }

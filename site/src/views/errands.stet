@@ -1,4 +1,5 @@
 // The buttons for things that are done now and then.
+import browser
 import icons { Icon }
 import widgets/dialog
 import ../cloth
@@ -38,4 +39,18 @@ pub view Errands() {
     </button>
   </div>
   if @shows_help { <Help on.close={@shows_help = false}/> }
+  if sharing.uncopied_link is some(link) { <UncopiedLink link={link}/> }
+}
+
+// The link is in a field, since a keyboard can't select plain text.
+view UncopiedLink(link: Str) {
+  <dialog.Dialog aria-label="Link to this village" on.close={sharing.forget_link()}>
+    <div class="uncopied">
+      <label>
+        "This browser wouldn't copy the link, so here it is."
+        <input readonly autofocus value={link} on.mount={element.select()}/>
+      </label>
+      <button class="primary" on.click={sharing.forget_link()}>"Back to the hoop"</button>
+    </div>
+  </dialog.Dialog>
 }
