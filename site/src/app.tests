@@ -78,3 +78,15 @@ test "a village and a moth book that an earlier version saved are carried on" {
   expect visits.plan_in(tab) == "cottage C3 E5 C5 E3"
   expect tab.texts(css(".seen b")) == ["Emperor", "Cinnabar"]
 }
+
+test "a question only promises Undo for as long as Undo will bring the village back" {
+  tab = visits.open_village("pond D4 D5")
+  other = open_tab("/")
+  answer = each("Unpick it all", "Open it")
+  if answer == "Open it" { tab.visit("/?village=tree-C3") } else { tab.click("Fresh cloth") }
+  is_warned = tab.has_text(role(:dialog), "another tab")
+  tab.click(answer)
+  expect tab.is_enabled("Undo")
+  other.click("E3, bare")
+  expect tab.is_enabled("Undo") != is_warned
+}
