@@ -14,6 +14,10 @@ const example = plans.follow(example_plan) else panic("the example keeps the rul
 
 var history = undo.History<Text>.new()
 
+// What to tell someone who's about to give up their village.
+pub const undo_promise =
+  "Undo brings your village back, until you leave this page or change the cloth in another tab."
+
 // Earlier versions of the page saved the village here, where a crash can take the last minute of
 // it.
 live saved_before =

@@ -68,7 +68,7 @@ fn village_in(plan: Str, motifs: Str?) -> Sampler? {
 
 fn offer(shared: Sampler) {
   if cloth.has_own_work() and shared != cloth.sampler {
-    detail = "It takes the place of yours. Undo brings yours back until you leave this page."
+    detail = "It takes the place of yours. {cloth.undo_promise}"
     is_wanted = await dialog.confirm(
       "Open the shared village?",
       detail: detail,

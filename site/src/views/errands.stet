@@ -12,7 +12,7 @@ action start_afresh() {
   skip if running
 
   if cloth.has_own_work() {
-    detail = "Your moth book is kept. Undo brings the village back until you leave this page."
+    detail = "Your moth book is kept. {cloth.undo_promise}"
     is_sure =
       await dialog.confirm("Unpick the whole village?", detail: detail, accept: "Unpick it all")
     if not is_sure { return }
