@@ -56,6 +56,12 @@ pub fn Underside.of(sampler: Sampler) -> Underside {
   // No two moths share a home, and a moth has come for every third motif.
   claim are_apart(result.settled.homes.map(home => home.corners))
   claim result.settled.homes.size + result.settled.waiting == sampler.placements.size / 3
+  claim result.settled.waiting >= 0
+
+  // A moth never has a smaller home than one that came after it.
+  claim every i in 1..result.settled.homes.size {
+    result.settled.homes[i - 1].area >= result.settled.homes[i].area
+  }
 
   Survey { empty, cluttered } = spaces.survey(sampler)
   settled = settle(empty, arrivals(sampler))

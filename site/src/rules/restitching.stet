@@ -66,7 +66,8 @@ pub fn shuffled(sampler: Sampler, seed: u64) -> Sampler {
 // thread. It finds a short route, though not always the shortest.
 pub fn tidied(sampler: Sampler) -> Sampler {
   claim is_permutation(result.placements, sampler.placements)
-  claim used_mm(result) <= used_mm(sampler)
+  claim Dye.all.sum(dye => result.thread(dye).used_mm)
+    <= Dye.all.sum(dye => sampler.thread(dye).used_mm)
 
   var best = sampler
   while shortened(best) is some(shorter) { best = shorter }
