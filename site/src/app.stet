@@ -14,7 +14,7 @@ import ./views/workbox { Workbox }
 
 with Copier = BrowserCopier {}
 
-// A tab that was asleep may show an old village, so nothing changes the work without a fresh look.
+// A tab that was asleep may show an old village, so none is mounted without a fresh look.
 claim before cloth.mount(_) { cloth.latest() returned _ }
 
 view Page() {

@@ -18,8 +18,7 @@ var history = undo.History<Text>.new()
 pub const undo_promise =
   "Undo brings your village back, until you leave this page or change the cloth in another tab."
 
-// Earlier versions of the page saved the village here, where a crash can take the last minute of
-// it.
+// Earlier versions saved the village here, where a crash can take the last minute of it.
 live saved_before =
   storage.slot("village", plans.write(example), from_text: checked_plan, to_text: plain_plan)
 

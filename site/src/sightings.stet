@@ -11,7 +11,7 @@ const landing_time = 1.5s
 
 data Book is Json { seen: List<Species> = [] }
 
-// Earlier versions of the page saved the book here, where a crash can take the last minute of it.
+// Earlier versions saved the book here, where a crash can take the last minute of it.
 live book_before = storage.slot("moth-book", Book {})
 live book = storage.slot("moth-book", @book_before.value, area: :unsent)
 
