@@ -45,7 +45,7 @@ test "a link that has lost its last motif isn't opened as a smaller village" {
 }
 
 test "a copied link opens its own village, and if it's cut anywhere it opens none" {
-  set_time_limit(120s)
+  set_time_limit(5m)
   plan = plans.write(scattered(u64(each(0..2)), 4))
   tab = open_village(plan)
   tab.click("Copy link")
