@@ -32,3 +32,24 @@ pub fn attributes(tab: BrowserTab, selector: Str, name: Str) -> List<Text> {
       else panic("it has no {name}")
   })
 }
+
+// The plans that Earlier villages lists, from the top, as their pictures are named.
+pub fn earlier_in(tab: BrowserTab) -> List<Text> {
+  tab.click("Earlier villages")
+  listed = List.filled_by(tab.count(css(".earlier li")), row => {
+    tab.name_of(in_entry(row, ".threads")).replace("The threads of ", "")
+  })
+
+  tab.click("Back to the hoop")
+  listed
+}
+
+// Part of an entry in Earlier villages, whose top row is 0.
+pub fn in_entry(row: Int, selector: Str, text: Str? = none) -> Text {
+  css(".earlier li:nth-child({row + 1} of li) {selector}", text: text)
+}
+
+pub fn put_back(tab: BrowserTab, row: Int) {
+  tab.click("Earlier villages")
+  tab.click(in_entry(row, "button", text: "Put back"))
+}
