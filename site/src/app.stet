@@ -5,6 +5,7 @@ import widgets/tooltips
 import ./cloth
 import ./commands
 import ./hoop
+import ./rules/restitching { is_next_step }
 import ./sharing { BrowserCopier, Copier }
 import ./views/errands { Errands }
 import ./views/moth_book { MothBook }
@@ -16,6 +17,11 @@ with Copier = BrowserCopier {}
 
 // A tab that was asleep may show an old village, so none is mounted without a fresh look.
 claim before cloth.mount(_) { cloth.latest() returned _ }
+
+// Nothing takes the place of the player's own village, unless it's the next step in their work.
+claim before cloth.mount(next) {
+  any cloth.latest() returned seen { is_next_step(seen, next) or not cloth.is_own_work(seen) }
+}
 
 view Page() {
   var listener = shortcuts.Listener()

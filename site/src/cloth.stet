@@ -46,10 +46,9 @@ pub fn latest() -> Sampler {
   @sampler
 }
 
-pub fn has_own_work() -> Bool {
-  work = latest()
-  work != example and not work.placements.is_empty()
-}
+pub fn is_own_work(work: Sampler) -> Bool { work != example and not work.placements.is_empty() }
+
+pub fn has_own_work() -> Bool { is_own_work(latest()) }
 
 // Puts this in the hoop, as one step that can be undone.
 pub fn mount(next: Sampler) {

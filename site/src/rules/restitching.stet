@@ -7,6 +7,14 @@ import ./sampler { Sampler, beginning_fits, fit_skein, remainder_fits }
 
 const swaps_per_motif = 4
 
+// The same village in any order, or with one motif stitched or unpicked.
+pub spec fn is_next_step(earlier: Sampler, later: Sampler) -> Bool {
+  (was, now) = (earlier.placements, later.placements)
+  is_permutation(now, was)
+    or now.size == was.size + 1 and now[..was.size] == was
+    or any plot: Plot { now == was.filter(placed => placed.plot != plot) }
+}
+
 // Takes a motif out. Its thread then runs straight from the motif before it to the one after.
 pub fn without(sampler: Sampler, plot: Plot) -> Sampler {
   claim result.placements == sampler.placements.filter(placed => placed.plot != plot)
