@@ -4,6 +4,7 @@ import widgets/toasts
 import widgets/tooltips
 import ./cloth
 import ./commands
+import ./earlier
 import ./hoop
 import ./rules/restitching { is_next_step }
 import ./sharing { BrowserCopier, Copier }
@@ -18,10 +19,15 @@ with Copier = BrowserCopier {}
 // A tab that was asleep may show an old village, so none is mounted without a fresh look.
 claim before cloth.mount(_) { cloth.latest() returned _ }
 
-// Nothing takes the place of the player's own village, unless it's the next step in their work.
+// The player's own village only gives way to the next step in their work, unless it's been kept.
 claim before cloth.mount(next) {
-  any cloth.latest() returned seen { is_next_step(seen, next) or not cloth.is_own_work(seen) }
+  any cloth.latest() returned seen {
+    is_next_step(seen, next) or not cloth.is_own_work(seen) or earlier.keep(seen) returned true
+  }
 }
+
+// A bare cloth and the example are never kept.
+claim before earlier.keep(village) { cloth.is_own_work(village) }
 
 view Page() {
   var listener = shortcuts.Listener()

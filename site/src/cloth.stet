@@ -1,6 +1,8 @@
 // The work in the hoop, which is saved in the browser, and the steps that led to it.
 import storage
 import extra/undo
+import widgets/toasts
+import ./earlier
 import ./rules/plans
 import ./rules/sampler { Sampler }
 
@@ -15,8 +17,8 @@ const example = plans.follow(example_plan) else panic("the example keeps the rul
 var history = undo.History<Text>.new()
 
 // What to tell someone who's about to give up their village.
-pub const undo_promise =
-  "Undo brings your village back, until you leave this page or change the cloth in another tab."
+pub const reassurance = "Your village will be kept in Earlier villages. "
+  + "Undo brings it back too, until you leave this page or change the cloth in another tab."
 
 // Earlier versions saved the village here, where a crash can take the last minute of it.
 live saved_before =
@@ -55,6 +57,24 @@ pub fn mount(next: Sampler) {
   if next == latest() { return }
   @history.record(@saved.value)
   @saved.set(plans.write(next))
+}
+
+// Mounts another village, and keeps the player's own among the earlier ones. If that can't be kept,
+// it stays in the hoop, the player is told, and this returns false.
+pub fn replace(next: Sampler) -> Bool {
+  work = latest()
+  if work == next { return true }
+  if is_own_work(work) and not earlier.keep(work) {
+    toasts.show(
+      "This browser has no room to keep your village, so it stays in the hoop.",
+      kind: :error,
+      duration: 0s,
+    )
+    return false
+  }
+
+  mount(next)
+  true
 }
 
 pub fn step_back() {

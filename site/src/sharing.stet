@@ -68,7 +68,7 @@ fn village_in(plan: Str, motifs: Str?) -> Sampler? {
 
 fn offer(shared: Sampler) {
   if cloth.has_own_work() and shared != cloth.sampler {
-    detail = "It takes the place of yours. {cloth.undo_promise}"
+    detail = "It takes the place of yours. {cloth.reassurance}"
     is_wanted = await dialog.confirm(
       "Open the shared village?",
       detail: detail,
@@ -78,5 +78,5 @@ fn offer(shared: Sampler) {
     if not is_wanted { return }
   }
 
-  cloth.mount(shared)
+  _ = cloth.replace(shared)
 }

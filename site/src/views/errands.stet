@@ -6,23 +6,24 @@ import ../cloth
 import ../needle
 import ../rules/sampler { Sampler }
 import ../sharing
+import ./earlier_villages { EarlierVillages }
 import ./help { Help }
 
 action start_afresh() {
   skip if running
 
   if cloth.has_own_work() {
-    detail = "Your moth book is kept. {cloth.undo_promise}"
+    detail = "{cloth.reassurance} Your moth book stays as it is."
     is_sure =
       await dialog.confirm("Unpick the whole village?", detail: detail, accept: "Unpick it all")
     if not is_sure { return }
   }
 
-  cloth.mount(Sampler())
-  needle.pick_up(:stitch(:cottage))
+  if cloth.replace(Sampler()) { needle.pick_up(:stitch(:cottage)) }
 }
 
 pub view Errands() {
+  var shows_earlier = false
   var shows_help = false
 
   is_bare = cloth.sampler.placements.is_empty()
@@ -31,6 +32,9 @@ pub view Errands() {
     <button class="ghost small" disabled={is_bare} on.click={start_afresh()}>
       <Icon name={icons.circle_dashed}/>"Fresh cloth"
     </button>
+    <button class="ghost small" on.click={@shows_earlier = true}>
+      <Icon name={icons.archive}/>"Earlier villages"
+    </button>
     <button class="ghost small" disabled={is_bare} on.click={sharing.copy_link()}>
       <Icon name={icons.link}/>"Copy link"
     </button>
@@ -38,6 +42,7 @@ pub view Errands() {
       <Icon name={icons.info}/>"Help"
     </button>
   </div>
+  if @shows_earlier { <EarlierVillages on.close={@shows_earlier = false}/> }
   if @shows_help { <Help on.close={@shows_help = false}/> }
   if sharing.uncopied_link is some(link) { <UncopiedLink link={link}/> }
 }

@@ -1,0 +1,73 @@
+// The list of villages that have been taken out of the hoop.
+import storage
+import widgets/dialog
+import ../art/crosses { joins_of }
+import ../art/paths { Spot }
+import ../cloth
+import ../earlier { Entry }
+import ../needle
+import ../rules/sampler { Sampler }
+import ./embroidery { Embroidery }
+import ./strands { Strands }
+
+pub view EarlierVillages(on.close) {
+  var entries = earlier.newest_first()
+  live other_tabs =
+    storage.watch(earlier.key_prefix, on.outside_change: @entries = earlier.newest_first())
+
+  fn put_back(village: Sampler) {
+    if not cloth.replace(village) { return }
+    needle.report("That village is back in the hoop.")
+    on.close()
+  }
+
+  <dialog.Dialog aria-label="Earlier villages" on.close={on.close()}>
+    <div class="earlier">
+      <header>
+        <h2 tabindex="-1" autofocus>"Earlier villages"</h2>
+        <button class="ghost small" on.click={on.close()}>"Back to the hoop"</button>
+      </header>
+      <p>
+        if @entries.is_empty() { "There are none yet. " }
+        "When Fresh cloth, a link or Put back replaces your village, it's kept here."
+      </p>
+      <ol>
+        for entry in @entries {
+          <Row entry={entry} on.put_back={put_back(entry.village)}/>
+        }
+      </ol>
+    </div>
+  </dialog.Dialog>
+}
+
+view Row(entry: Entry, on.put_back) {
+  village = entry.village
+  threads_id: HtmlName = "threads-{entry.plan.replace(" ", "-")}"
+
+  <li>
+    <svg class="sampler" viewBox={paths.view_box} role="img" aria-label="The front">
+      <circle r="530"/>
+      for placed in village.placements key placed.plot.name() {
+        <g transform={Spot.in_plot(placed.plot).translation()}>
+          <Embroidery motif={placed.motif} joins={joins_of(village, placed)}/>
+        </g>
+      }
+    </svg>
+    <svg
+      id={threads_id}
+      class="threads"
+      viewBox={paths.view_box}
+      role="img"
+      aria-label="The threads of {entry.plan}"
+    >
+      <circle r="530"/>
+      <Strands sampler={village}/>
+    </svg>
+    <div class="choices">
+      <b>{village.placements.size.with_noun("motif")}</b>
+      <button class="small" aria-describedby={threads_id} on.click={on.put_back()}>
+        "Put back"
+      </button>
+    </div>
+  </li>
+}
