@@ -29,6 +29,9 @@ claim before cloth.mount(next) {
 // A bare cloth and the example are never kept.
 claim before earlier.keep(village) { cloth.is_own_work(village) }
 
+// A kept village only goes when the player agrees to that.
+claim before earlier.discard(_) { dialog.confirm returned true }
+
 view Page() {
   var listener = shortcuts.Listener()
 

@@ -19,6 +19,8 @@ pub fn keep(village: Sampler) -> Bool {
   Storage.set(:unsent, key_prefix + plans.write(village), "{turn}")
 }
 
+pub fn discard(plan: Str) { _ = Storage.set(:unsent, key_prefix + plan, none) }
+
 // A plan that this version can't read is left where it is.
 pub fn newest_first() -> List<Entry> {
   saved_turns()

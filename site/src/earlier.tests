@@ -1,3 +1,4 @@
+import random
 import test_tabs { BrowserTab, css, open_tab, role }
 import ./visits { attributes, earlier_in, in_entry, open_village, plan_in, put_back, skein }
 
@@ -119,4 +120,126 @@ test "a village that there's no room to keep stays in the hoop" {
 
   expect plan_in(tab) == "cottage D4" and tab.count(css(".taken")) == 1
   expect tab.has_text(css(".toast"), "no room to keep your village")
+}
+
+test "Discard asks first, and takes just its own village" {
+  tab = open_village("")
+  keep_cottages(tab, ["C3 C5 E5 E3", "C3 E5 C5 E3"])
+  answer_discard(tab, 0, "Keep it")
+  expect earlier_in(tab) == ["cottage C3 E5 C5 E3", "cottage C3 C5 E5 E3"]
+  answer_discard(tab, 0, "Discard it")
+  expect earlier_in(tab) == ["cottage C3 C5 E5 E3"]
+  tab.reload()
+  expect earlier_in(tab) == ["cottage C3 C5 E5 E3"]
+}
+
+fn answer_discard(tab: BrowserTab, row: Int, answer: Str) {
+  for step in [
+    "Earlier villages",
+    in_entry(row, "button", text: "Discard"),
+    answer,
+    "Back to the hoop",
+  ] {
+    tab.click(step)
+  }
+}
+
+test "Discard takes the village that was asked about, though another tab has moved it down" {
+  tab = open_village("")
+  other = open_tab("/")
+  keep_cottages(tab, ["C3"])
+  for step in ["Earlier villages", "Discard"] { tab.click(step) }
+
+  keep_cottages(other, ["D4"])
+  tab.click("Discard it")
+  expect tab.count(css(".earlier li")) == 1 and earlier_in(other) == ["cottage D4"]
+}
+
+test "a damaged entry hides no other, and isn't erased" {
+  tab = open_village("")
+  tab.store(:unsent, "earlier/castle C5", "7")
+  tab.store(:unsent, "earlier/pond D4", "soon")
+  keep_cottages(tab, ["C3"])
+  expect earlier_in(tab) == ["cottage C3", "pond D4"]
+  expect tab.stored(:unsent, "earlier/castle C5") == "7"
+}
+
+test "the list works by keyboard" {
+  tab = open_village("")
+  keep_cottages(tab, ["C3", "D4"])
+  tab.press_in("Earlier villages", "enter")
+  for key in ["tab", "tab", "tab", "enter"] { tab.press(key) }
+
+  tab.press_in("Discard it", "enter")
+  expect tab.count(css(".earlier li")) == 1
+  for key in ["tab", "enter"] { tab.press(key) }
+
+  expect plan_in(tab) == "cottage C3" and tab.is_focused("Earlier villages")
+}
+
+test "the list fits a phone, and works by touch" {
+  tab = test_tabs.open_blank_tab()
+  tab.add_touch_screen()
+  tab.resize(360, 740)
+  tab.visit("/")
+  for step in ["D1, bare", "Fresh cloth", "Unpick it all", "Earlier villages"] { tab.tap(step) }
+
+  expect not tab.overflows_horizontally(role(:dialog))
+  expect tab.bounding_boxes(css(".earlier li > svg")).all(picture => picture.width > 80.0)
+  for step in ["Put back", "Earlier villages", "Discard", "Discard it"] { tab.tap(step) }
+
+  expect tab.count(css(".motif")) == 25 and tab.count(css(".earlier li")) == 0
+}
+
+// A plain model of the hoop and the list, from the ticket's words.
+data Model { hoop: Text = "", listed: List<Text> = [] }
+
+fn Model.replace(edit self, next: Text) {
+  replaced = copy @hoop
+  if replaced != "" and replaced != next {
+    @listed = [replaced] + @listed.filter(plan => plan != replaced)
+  }
+
+  @hoop = next
+}
+
+test "whatever two tabs do in turn, the list has just what was replaced and not discarded" {
+  set_time_limit(5m)
+  tabs = [open_village(""), open_tab("/")]
+  var dice = random.new(u64(each(0..2))), model = Model {}, longest = 0
+  for _ in 0..45 {
+    tab = tabs[dice.below(2)]
+    row = dice.below(max(model.listed.size, 1))
+    match dice.below(8) {
+      0 | 1 => {
+        shared = ["tree C3 D4", "tree D4 C3", "pond D4"][dice.below(3)]
+        tab.visit("/?village={shared.replace(" ", "-")}")
+        if model.hoop != "" and model.hoop != shared { tab.click("Open it") }
+        model.replace(shared)
+      }
+      2 if model.hoop != "" => {
+        unpick_all(tab)
+        model.replace("")
+      }
+      3 | 4 if row < model.listed.size => {
+        put_back(tab, row)
+        model.replace(model.listed[row])
+      }
+      5 if row < model.listed.size => {
+        answer_discard(tab, row, "Discard it")
+        _ = model.listed.remove(row)
+      }
+      else => {
+        tab.press(["ctrl+z", "ctrl+shift+z"][dice.below(2)])
+        if dice.below(2) == 0 { tab.click(css("#plot-{["E3", "F5"][dice.below(2)]}")) }
+        model.hoop = plan_in(tab) else panic("nothing is saved")
+      }
+    }
+
+    expect plan_in(tab) == model.hoop and earlier_in(tabs[dice.below(2)]) == model.listed
+    longest = max(longest, model.listed.size)
+  }
+
+  // The sitting was long enough for the order to matter.
+  expect longest >= 3
 }

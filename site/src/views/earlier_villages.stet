@@ -21,6 +21,22 @@ pub view EarlierVillages(on.close) {
     on.close()
   }
 
+  action discard(entry: Entry) {
+    skip if running
+
+    motifs = entry.village.placements.size.with_noun("motif")
+    is_sure = await dialog.confirm(
+      "Discard this village of {motifs}?",
+      detail: "It leaves Earlier villages for good.",
+      accept: "Discard it",
+      decline: "Keep it",
+      is_destructive: true,
+    )
+    if not is_sure { return }
+    earlier.discard(entry.plan)
+    @entries = earlier.newest_first()
+  }
+
   <dialog.Dialog aria-label="Earlier villages" on.close={on.close()}>
     <div class="earlier">
       <header>
@@ -31,16 +47,16 @@ pub view EarlierVillages(on.close) {
         if @entries.is_empty() { "There are none yet. " }
         "When Fresh cloth, a link or Put back replaces your village, it's kept here."
       </p>
-      <ol>
+      <ol tabindex="-1">
         for entry in @entries {
-          <Row entry={entry} on.put_back={put_back(entry.village)}/>
+          <Row entry={entry} on.put_back={put_back(entry.village)} on.discard={discard(entry)}/>
         }
       </ol>
     </div>
   </dialog.Dialog>
 }
 
-view Row(entry: Entry, on.put_back) {
+view Row(entry: Entry, on.put_back, on.discard) {
   village = entry.village
   threads_id: HtmlName = "threads-{entry.plan.replace(" ", "-")}"
 
@@ -68,6 +84,7 @@ view Row(entry: Entry, on.put_back) {
       <button class="small" aria-describedby={threads_id} on.click={on.put_back()}>
         "Put back"
       </button>
+      <button class="ghost small" aria-describedby={threads_id} on.click={on.discard()}>"Discard"</button>
     </div>
   </li>
 }
