@@ -1,10 +1,12 @@
 import random
 import test_tabs { BrowserTab, css, open_tab, role }
+import ./rules/plots
 import ./visits { attributes, earlier_in, in_entry, open_village, plan_in, put_back, skein }
 
 with test_tabs
 
 test "a village that a friend's link replaced can be put back, after a stitch and a reload" {
+  set_time_limit(120s)
   first = open_village("")
   for step in ["Pond", "D4, bare", "D5, bare"] { first.click(step) }
 
@@ -43,6 +45,7 @@ fn keep_cottages(tab: BrowserTab, orders: [Str]) {
 }
 
 test "neither the example nor a bare cloth is kept, and the empty list says what it's for" {
+  set_time_limit(120s)
   tab = open_tab("/")
   tab.click("Fresh cloth")
   tab.visit("/?village=tree-C3")
@@ -52,6 +55,7 @@ test "neither the example nor a bare cloth is kept, and the empty list says what
 }
 
 test "a village is listed once, another order is another village, and neither brings a moth" {
+  set_time_limit(120s)
   tab = open_tab("/")
   tab.click("Fresh cloth")
   keep_cottages(tab, ["C3 E5 C5 E3", "C3 C5 E5 E3"])
@@ -66,7 +70,8 @@ test "a village is listed once, another order is another village, and neither br
   for row, route in routes {
     expect tab.attribute(in_entry(row, ".thread.dye-red"), "points") == route
     expect tab.count(in_entry(row, ".sampler .embroidery.dye-red")) == 4
-    expect attributes(tab, ".earlier li:nth-child({row + 1}) .sampler > g", "transform").sorted()
+    expect attributes(tab, ".earlier li:nth-child({row + 1} of li) .sampler > g", "transform")
+        .sorted()
       == ["translate(-165,-165)", "translate(-165,55)", "translate(55,-165)", "translate(55,55)"]
   }
 
@@ -76,6 +81,7 @@ test "a village is listed once, another order is another village, and neither br
 }
 
 test "a tab that slept keeps the village that it missed, and the list that it missed" {
+  set_time_limit(120s)
   asleep = open_tab("/")
   first = open_tab("/", browser: "awake")
   for step in ["Fresh cloth", "Pond", "D4, bare"] { first.click(step) }
@@ -93,6 +99,7 @@ test "a tab that slept keeps the village that it missed, and the list that it mi
 }
 
 test "both questions say where the village goes, and what's stitched meanwhile goes with it" {
+  set_time_limit(120s)
   tab = open_village("pond D4")
   other = open_tab("/")
   answer = each("Unpick it all", "Open it")
@@ -105,6 +112,7 @@ test "both questions say where the village goes, and what's stitched meanwhile g
 }
 
 test "a village that there's no room to keep stays in the hoop" {
+  set_time_limit(120s)
   tab = open_village("")
   keep_cottages(tab, ["C3"])
   tab.click("D4, bare")
@@ -123,6 +131,7 @@ test "a village that there's no room to keep stays in the hoop" {
 }
 
 test "Discard asks first, and takes just its own village" {
+  set_time_limit(120s)
   tab = open_village("")
   keep_cottages(tab, ["C3 C5 E5 E3", "C3 E5 C5 E3"])
   answer_discard(tab, 0, "Keep it")
@@ -145,6 +154,7 @@ fn answer_discard(tab: BrowserTab, row: Int, answer: Str) {
 }
 
 test "Discard takes the village that was asked about, though another tab has moved it down" {
+  set_time_limit(120s)
   tab = open_village("")
   other = open_tab("/")
   keep_cottages(tab, ["C3"])
@@ -156,6 +166,7 @@ test "Discard takes the village that was asked about, though another tab has mov
 }
 
 test "a damaged entry hides no other, and isn't erased" {
+  set_time_limit(120s)
   tab = open_village("")
   tab.store(:unsent, "earlier/castle C5", "7")
   tab.store(:unsent, "earlier/pond D4", "soon")
@@ -165,6 +176,7 @@ test "a damaged entry hides no other, and isn't erased" {
 }
 
 test "the list works by keyboard" {
+  set_time_limit(120s)
   tab = open_village("")
   keep_cottages(tab, ["C3", "D4"])
   tab.press_in("Earlier villages", "enter")
@@ -177,7 +189,31 @@ test "the list works by keyboard" {
   expect plan_in(tab) == "cottage C3" and tab.is_focused("Earlier villages")
 }
 
+test "the oldest of a long list can be reached by the Tab key, or by scrolling" {
+  set_time_limit(5m)
+  tab = open_village("")
+  for turn, plot in plots.all {
+    tab.store(:unsent, "earlier/pond {plot.name()}", "{turn + 1}", is_heard: false)
+  }
+
+  tab.press_in("Earlier villages", "enter")
+  oldest = css("li:has([aria-label='The threads of pond C1']) button", text: "Put back")
+  expect tab.count(oldest) == 0
+  if each(false, true) {
+    for _ in 0..2 * plots.all.size { tab.press("tab") }
+
+    tab.press("enter")
+  } else {
+    tab.scroll_by(role(:dialog), 0.0, 9000.0)
+    expect test_tabs.becomes_true(5s, () => tab.count(oldest) == 1)
+    tab.click(oldest)
+  }
+
+  expect plan_in(tab) == "pond C1"
+}
+
 test "the list fits a phone, and works by touch" {
+  set_time_limit(120s)
   tab = test_tabs.open_blank_tab()
   tab.add_touch_screen()
   tab.resize(360, 740)

@@ -33,7 +33,7 @@ pub fn attributes(tab: BrowserTab, selector: Str, name: Str) -> List<Text> {
   })
 }
 
-// The plans that Earlier villages lists, from the top, as their pictures are named.
+// The plans that Earlier villages lists, from the top, if they're few enough to be drawn at once.
 pub fn earlier_in(tab: BrowserTab) -> List<Text> {
   tab.click("Earlier villages")
   listed = List.filled_by(tab.count(css(".earlier li")), row => {

@@ -1,6 +1,6 @@
 header { display: flex; justify-content: space-between; align-items: center; }
 h2 { margin: 0; font-size: 1.45rem; font-style: italic; font-weight: 500; outline: none; }
-p { margin: 0.5rem 0 0; color: var(--muted-foreground); }
+p { margin: 0.5rem 0; color: var(--muted-foreground); }
 ol { margin: 0; padding: 0; list-style: none; outline: none; }
 
 li {
@@ -8,8 +8,8 @@ li {
   grid-template-columns: repeat(2, minmax(0, 8.5rem)) auto;
   align-items: center;
   gap: 0.5rem;
-  margin: 0.6rem 0 0;
-  padding-top: 0.6rem;
+  margin: 0;
+  padding: 0.6rem 0;
   border-top: 1px solid var(--border);
 }
 

@@ -48,7 +48,7 @@ pub view EarlierVillages(on.close) {
         "When Fresh cloth, a link or Put back replaces your village, it's kept here."
       </p>
       <ol tabindex="-1">
-        for entry in @entries {
+        for entry in @entries row_height 150 {
           <Row entry={entry} on.put_back={put_back(entry.village)} on.discard={discard(entry)}/>
         }
       </ol>
