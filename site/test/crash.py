@@ -64,6 +64,21 @@ class Tab:
     def click(self, selector):
         self.evaluate(f"document.querySelector({json.dumps(selector)}).click()")
 
+    def press(self, *labels):
+        """Clicks the first button that has each label, once there is one."""
+        for label in labels:
+            script = f"""{{
+                const buttons = [...document.querySelectorAll("button")];
+                const found = buttons.find(it => it.textContent.trim() == {json.dumps(label)});
+                found?.click();
+                Boolean(found);
+            }}"""
+            deadline = time.monotonic() + PATIENCE_SECONDS
+            while not self.evaluate(script):
+                if time.monotonic() > deadline:
+                    sys.exit(f"There's no button called {label}")
+                time.sleep(0.1)
+
 
 @contextlib.contextmanager
 def tab_until_killed(chromium, profile, address):
@@ -112,6 +127,24 @@ def main():
         with tab_until_killed(chromium, profile, address) as tab:
             tab.expect(".motif", 27, "The crash took some stitches")
             tab.expect(".book .seen", 4, "The crash took some of the moth book")
+            tab.press("Fresh cloth", "Unpick it all")
+            tab.expect(".motif", 0, "The cloth wasn't unpicked")
+            tab.click("#plot-C3")
+            tab.expect(".motif", 1, "C3 wasn't stitched")
+            tab.press("Fresh cloth", "Unpick it all", "Earlier villages")
+            tab.expect(".earlier li", 2, "The villages weren't kept")
+            time.sleep(SECONDS_BEFORE_THE_KILL)
+
+        with tab_until_killed(chromium, profile, address) as tab:
+            tab.press("Earlier villages")
+            tab.expect(".earlier li", 2, "The crash took an earlier village")
+            tab.press("Discard", "Discard it")
+            tab.expect(".earlier li", 1, "The village wasn't discarded")
+            time.sleep(SECONDS_BEFORE_THE_KILL)
+
+        with tab_until_killed(chromium, profile, address) as tab:
+            tab.press("Earlier villages")
+            tab.expect(".earlier .embroidery", 27, "The crash changed what was discarded")
 
 
 main()
