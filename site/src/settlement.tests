@@ -1,5 +1,5 @@
 import test_tabs { BrowserTab, css, wait }
-import ./visits { open_back, open_village, remark }
+import ./visits { attributes, open_back, open_village, remark }
 
 with test_tabs
 
@@ -51,6 +51,33 @@ test "the list says why a space has no moth" {
   tab = open_back("hedge A3 H3 pond B3 B6 G6 G3 lane D4")
   expect tab.texts(css(".footnotes p"))
     == ["Nobody has settled yet.", "1 dark space has a knot inside, which keeps moths out."]
+}
+
+const hall = "hedge A3 H3 pond B3 B7 G7 G3"
+
+test "the knots of a loop that hangs into a space are marked and named, in stitching order" {
+  tab = open_back("{hall} lane C2 E4 C4 E2")
+  expect tab.texts(css(".residents li")) == ["Oak Eggar 3 sides 4.0 cm²"]
+  expect tab.count(css(".waiting")) == 2 and tab.count(css(".cluttered")) == 1
+  expect attributes(tab, ".intruder", "transform") == ["translate(55,-55)", "translate(-165,-55)"]
+  expect tab.texts(css(".intruder")) == ["E4", "C4"]
+  expect tab.texts(css(".footnotes p"))
+    == ["1 dark space is striped. The ringed knots at E4 and C4 keep moths out."]
+}
+
+test "a lone knot or a loose end is marked and named, and its other end isn't" {
+  tab = open_back("{hall} {each("lane D4", "lane D1 D4")}")
+  expect tab.count(css(".waiting")) == 2
+  expect attributes(tab, ".intruder", "transform") == ["translate(-55,-55)"]
+  expect tab.texts(css(".footnotes p")).last()
+    == "1 dark space is striped. The ringed knot at D4 keeps moths out."
+}
+
+test "a knot in a wall isn't marked" {
+  tab = open_back("{hall} lane D7")
+  expect tab.count(css(".intruder")) == 0 and tab.count(css(".footnotes p")) == 0
+  expect tab.texts(css(".residents li")) == ["Emperor 4 sides 80.0 cm²"]
+  expect tab.count(css(".waiting")) == 1
 }
 
 test "picking a resident lights up its home, until a thread is carried through it" {
