@@ -3,6 +3,8 @@ import test_tabs { BrowserTab, css }
 import ./art/paths { Spot }
 import ./rules/helpers { scattered }
 import ./rules/plans
+import ./rules/plots { Plot }
+import ./rules/slices { walled_in }
 import ./rules/spaces
 import ./rules/species { Species }
 import ./visits { attributes, open_back }
@@ -95,6 +97,20 @@ test "the homes that are drawn are the largest spaces, and all the others are dr
   expect drawn.sorted() == areas.keys().sorted()
   expect drawn.map(outline => areas[outline]).reversed().is_sorted()
   expect tab.count(css(".cluttered")) == found.cluttered.size
+}
+
+test "the knots that are marked and named are just those that slicing finds walled in" {
+  set_time_limit(120s)
+  sampler = scattered(u64(each(0..4)), each(16, 24, 400))
+  tab = open_back(plans.write(sampler))
+  knots = walled_in(sampler)
+  names = knots.map(plot => plot.name())
+  expect attributes(tab, ".intruder", "transform")
+    == knots.map(plot => "translate({plot.column * 110 - 385},{plot.row * 110 - 385})")
+  expect tab.texts(css(".intruder")) == names
+  note = tab.texts(css(".footnotes")).join("").replace(",", "")
+  expect note.words().list().filter(word => Plot.named(word) is not none).join(" ")
+    == names.join(" ")
 }
 
 test "the moths that have no home wait apart, on the wood of the rim" {

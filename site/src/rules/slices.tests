@@ -91,6 +91,11 @@ fn Trapezoid.holds(self, spot: Spot) -> Bool {
     and @top.at(spot.x) + hair < spot.y < @bottom.at(spot.x) - hair
 }
 
+fn Trapezoid.touches(self, spot: Spot) -> Bool {
+  @left - hair < spot.x < @right + hair
+    and @top.at(spot.x) - hair < spot.y < @bottom.at(spot.x) + hair
+}
+
 fn Trapezoid.square_mm(self) -> F64 {
   middle = (@left + @right) / 2.0
   (@right - @left) * (@bottom.at(middle) - @top.at(middle)) * 20.0 * 20.0
@@ -109,8 +114,8 @@ fn borders(pieces: [Trapezoid]) -> Set<(Int, Int)> {
   found
 }
 
-// Whether some other region can only be reached from the open cloth by going through this one.
-fn surrounds_another(region: Int, neighbors: Set<(Int, Int)>) -> Bool {
+// The regions that can be reached from the open cloth without going through this one.
+fn outside_of(region: Int, neighbors: Set<(Int, Int)>) -> Set<Int> {
   var reached = Set.of([region, open_cloth]), waiting: List<Int> = [open_cloth]
   while waiting.pop() is some(here) {
     for (from, to) in neighbors {
@@ -118,13 +123,32 @@ fn surrounds_another(region: Int, neighbors: Set<(Int, Int)>) -> Bool {
     }
   }
 
-  neighbors.keys().any(((from, _)) => not reached.has(from))
+  _ = reached.swap_remove(region)
+  reached
+}
+
+fn surrounds_another(region: Int, neighbors: Set<(Int, Int)>) -> Bool {
+  outside = outside_of(region, neighbors)
+  neighbors.keys().any(((from, _)) => from != region and not outside.has(from))
 }
 
 // Any other knot is at the end of a strand, so it shows in the borders.
 fn lone_knots(sampler: Sampler) -> List<Spot> {
   ends = sampler.strands().flat_map(it => [it.from, it.to])
   sampler.placements.filter(it => not ends.has(it.plot)).map(it => turned(it.plot))
+}
+
+// The plots, in stitching order, whose knots touch nothing that's outside some enclosed region. It
+// doesn't ask which regions are dark, since any that has a knot within its outer wall should be.
+pub fn walled_in(sampler: Sampler) -> List<Plot> {
+  pieces = regions(sampler)
+  neighbors = borders(pieces)
+  enclosed = Set.of(pieces.map(it => it.region)).keys().filter(region => region != open_cloth)
+  outsides = enclosed.map(region => outside_of(region, neighbors))
+  sampler.placements.map(it => it.plot).filter(plot => {
+    touched = pieces.filter(it => it.touches(turned(plot)))
+    outsides.any(outside => not touched.any(it => outside.has(it.region)))
+  })
 }
 
 fn expect_same_spaces(sampler: Sampler) {
