@@ -36,6 +36,7 @@ test "the help gives the rules, and holds the keys while it's open" {
   tab = open_tab("/")
   tab.click("Help")
   expect tab.is_visible("A skein is 120 cm long.")
+  expect tab.has_text(role(:dialog), "a loose end or a loop that hangs in from its wall")
   tab.press("t")
   tab.click("Back to the hoop")
   expect tab.count(css(".turned")) == 0

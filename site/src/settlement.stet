@@ -17,6 +17,7 @@ pub live moth_count = moths.arrivals(replay.shown)
 pub live waiting = @settled.waiting
 pub live vacant = @settled.vacant
 pub live cluttered = @underside.cluttered
+pub live intruders = @underside.intruders
 
 pub live homes = @settled.homes.map(space => {
   Home { space, species: Species.living_in(space), perch: perch_in(space.corners) }

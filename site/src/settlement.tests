@@ -50,7 +50,7 @@ test "the residents are listed from the largest home down, with their figures" {
 test "the list says why a space has no moth" {
   tab = open_back("hedge A3 H3 pond B3 B6 G6 G3 lane D4")
   expect tab.texts(css(".footnotes p"))
-    == ["Nobody has settled yet.", "1 dark space has a knot inside, which keeps moths out."]
+    == ["Nobody has settled yet.", "The ringed knot at D4 keeps moths out of 1 dark space."]
 }
 
 const hall = "hedge A3 H3 pond B3 B7 G7 G3"
@@ -62,7 +62,7 @@ test "the knots of a loop that hangs into a space are marked and named, in stitc
   expect attributes(tab, ".intruder", "transform") == ["translate(55,-55)", "translate(-165,-55)"]
   expect tab.texts(css(".intruder")) == ["E4", "C4"]
   expect tab.texts(css(".footnotes p"))
-    == ["1 dark space is striped. The ringed knots at E4 and C4 keep moths out."]
+    == ["The ringed knots at E4 and C4 keep moths out of 1 dark space."]
 }
 
 test "a lone knot or a loose end is marked and named, and its other end isn't" {
@@ -70,7 +70,7 @@ test "a lone knot or a loose end is marked and named, and its other end isn't" {
   expect tab.count(css(".waiting")) == 2
   expect attributes(tab, ".intruder", "transform") == ["translate(-55,-55)"]
   expect tab.texts(css(".footnotes p")).last()
-    == "1 dark space is striped. The ringed knot at D4 keeps moths out."
+    == "The ringed knot at D4 keeps moths out of 1 dark space."
 }
 
 test "a knot in a wall isn't marked" {
@@ -78,6 +78,15 @@ test "a knot in a wall isn't marked" {
   expect tab.count(css(".intruder")) == 0 and tab.count(css(".footnotes p")) == 0
   expect tab.texts(css(".residents li")) == ["Emperor 4 sides 80.0 cm²"]
   expect tab.count(css(".waiting")) == 1
+}
+
+test "the marks come and go with a replay" {
+  tab = open_back("{hall} lane D4")
+  tab.click("Replay")
+  wait(3s)
+  expect tab.count(css(".home")) == 1 and tab.count(css(".intruder")) == 0
+  wait(1s)
+  expect tab.count(css(".home")) == 0 and tab.texts(css(".intruder")) == ["D4"]
 }
 
 test "picking a resident lights up its home, until a thread is carried through it" {

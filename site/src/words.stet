@@ -1,5 +1,6 @@
 // How the page puts measurements and refusals into words.
 import ./rules/moths { motifs_per_moth }
+import ./rules/plots { Plot }
 import ./rules/sampler { Refusal, Sampler }
 import ./rules/spaces { square_cm }
 import ./rules/threads { Placement }
@@ -47,6 +48,15 @@ pub fn housing(housed: Int, waiting: Int) -> Text {
     (_, 0) => "{settled}, each in the largest space that was still empty."
     else => "{settled}, and {outside} for an empty space."
   }
+}
+
+// Why moths shun the dark spaces.
+pub fn clutter(spaces: Int, knots: [Plot]) -> Text {
+  dark = spaces.with_noun("dark space")
+  names = knots.map(plot => plot.name())
+  last = names.last() else panic("whatever hangs into a space has a knot")
+  if names.size == 1 { return "The ringed knot at {last} keeps moths out of {dark}." }
+  "The ringed knots at {names[..names.size - 1].join(", ")} and {last} keep moths out of {dark}."
 }
 
 pub fn reordering(extra_mm: Int) -> Text {

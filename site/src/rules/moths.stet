@@ -1,4 +1,5 @@
 // How many moths come, and where they settle.
+import ./plots { Plot }
 import ./points { Point, area_within, sides_of }
 import ./roads { are_apart, share_a_side }
 import ./sampler { Sampler }
@@ -14,7 +15,7 @@ pub data Settlement {
   waiting: Int,
 }
 
-pub data Underside { settled: Settlement, cluttered: List<List<Point>> }
+pub data Underside { settled: Settlement, cluttered: List<List<Point>>, intruders: List<Plot> }
 
 pub fn arrivals(sampler: Sampler) -> Size { sampler.placements.size / motifs_per_moth }
 
@@ -76,7 +77,7 @@ pub fn Underside.of(sampler: Sampler) -> Underside {
   }
 
   proof homes_are_apart(settled.homes, settled.vacant, empty)
-  Underside { settled, cluttered }
+  Underside { settled, cluttered, intruders: spaces.intruders(sampler, cluttered) }
 }
 
 proof fn homes_are_apart(homes: [Space], vacant: [Space], empty: [Space]) {

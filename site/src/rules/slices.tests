@@ -169,6 +169,11 @@ fn expect_same_spaces(sampler: Sampler) {
 
   found = spaces.survey(sampler)
   expect (found.empty.size, found.cluttered.size) == (areas.size, cluttered)
+  intruders = spaces.intruders(sampler, found.cluttered)
+  expect intruders == walled_in(sampler)
+
+  // Every cluttered space has a knot to blame.
+  expect found.cluttered.all(corners => not spaces.intruders(sampler, [corners]).is_empty())
   areas.sort()
   for i, space in found.empty.sorted_by(it => it.area) {
     expect (F64(space.area) / 1e6 - areas[i]).abs() < 1e-5
@@ -187,6 +192,20 @@ test "slicing finds the same spaces in a huddled village" (seed: u64) {
 
 test "slicing finds the same spaces in a full hoop" {
   expect_same_spaces(scattered(u64(each(0..5)), 300))
+}
+
+test "slicing finds the same spaces in a hall that has been scattered with motifs" (
+  seed: u64,
+  tries: u8,
+) {
+  hall = stitched("hedge A3 H3 pond B3 B7 G7 G3")
+  var sampler = hall
+  for next in scattered(seed, tries % 24).placements {
+    if next.motif.dye is :green | :blue { continue }
+    sampler.stitch(next) catch _ { continue }
+  }
+
+  expect_same_spaces(sampler)
 }
 
 test "slicing finds the same spaces where one hangs inside another" {

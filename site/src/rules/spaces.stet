@@ -1,5 +1,6 @@
 // The spaces that strands enclose behind the cloth.
 import ./motifs { Dye }
+import ./plots { Plot }
 import ./points { Point }
 import ./roads { is_block, keeps_strands_out, passes_through }
 import ./sampler { Sampler }
@@ -17,7 +18,7 @@ pub data Space {
 
 pub data Survey {
   empty: List<Space>,
-  // The outlines of the spaces that have a knot or a loose end in them.
+  // The outlines of the spaces that have a knot, a loose end or a loop in them.
   cluttered: List<List<Point>>,
 }
 
@@ -79,6 +80,11 @@ pub fn survey(sampler: Sampler) -> Survey {
   claim roads.are_apart(result.empty.map(space => space.corners))
   claim every space in result.empty { is_empty_space(space.corners, sampler) }
 
+  // No space that a moth could have is called cluttered.
+  claim every corners in result.cluttered {
+    is_block(corners, sampler.strands()) and not is_empty_space(corners, sampler)
+  }
+
   strands = sampler.strands()
   outlines = roads.outlines(strands)
   clear = outlines.filter(corners => not is_cluttered(corners, sampler))
@@ -103,6 +109,36 @@ fn is_cluttered(corners: [Point], sampler: Sampler) -> Bool {
   // An outline that goes round something which hangs in from a wall comes back to the same corner.
   has_loose_end = Set.of(corners).size < corners.size
   has_loose_end or sampler.placements.any(placed => Point.of(placed.plot).is_inside(corners))
+}
+
+// The knots that keep moths out, which are those strictly inside a cluttered space's outer wall.
+pub fn intruders(sampler: Sampler, cluttered: [List<Point>]) -> List<Plot> {
+  // They're named once each, in stitching order.
+  claim result.all_distinct(it => it)
+  claim result == sampler.placements.map(placed => placed.plot).filter(plot => result.has(plot))
+
+  walls = cluttered.map(corners => outer_wall(corners))
+  knots = sampler.placements.map(placed => placed.plot)
+  knots.filter(plot => walls.any(wall => Point.of(plot).is_inside(wall)))
+}
+
+// An outline also goes round whatever hangs in from its wall, and comes back to the same corner.
+// Cutting it at those corners leaves some loops, of which only the wall goes clockwise.
+fn outer_wall(corners: [Point]) -> List<Point> {
+  claim result.all_distinct(it => it)
+  claim if corners.all_distinct(it => it) { result == corners }
+
+  var loops = List<List<Point>>(), path = List<Point>()
+  for corner in corners {
+    if path.find(corner) is some(at) {
+      loops.push(path[at..])
+      path.truncate(at)
+    }
+
+    path.push(corner)
+  }
+
+  loops.first_where(it => points.signed_area(it) > 0) else path
 }
 
 fn enclose(corners: [Point], strands: [Strand]) -> Space {

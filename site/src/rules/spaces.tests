@@ -41,6 +41,18 @@ test "of one space inside another, only the inner one is empty" {
   expect surveyed("hedge A3 H3 pond B3 B6 G6 G3 lane D4 E5 D5 E4") == ([100], 1)
 }
 
+test "a knot is blamed once, wherever it is within the outer wall" {
+  (inside, blamed) = each(
+    ("lane C2 E4 C4 E2", "E4 C4"),  // A loop hangs from the wall.
+    ("lane D1 D4 F6 D6 F4", "D4 F6 D6 F4"),  // It hangs by a stalk.
+    ("lane C2 F5 F6 C6 C5 F2 wheat D5", "F5 F6 C6 C5 D5"),  // The loop is cluttered too.
+    ("lane D4 E5 D5 E4", "D4 E5 D5 E4"),  // An island touches no wall.
+    ("lane D3 D7 wheat C4 A4", "C4"),  // The wall between two spaces is outer to both.
+  )
+  sampler = stitched("hedge A3 H3 pond B3 B7 G7 G3 {inside}")
+  expect intruders(sampler, survey(sampler).cluttered).map(it => it.name()).join(" ") == blamed
+}
+
 test "three strands that cross at one place make one tangle and no space" {
   plan = "hedge C3 D4 pond D3 C4 lane B3 E4"
   expect surveyed(plan) == ([], 0)

@@ -2,6 +2,7 @@
 import ../art/crosses { crosses_of, joins_of }
 import ../art/paths { Spot }
 import ../rules/sampler { Sampler }
+import ../settlement
 import ./flock { Flock, Spaces }
 import ./frame { Frame }
 import ./notes
@@ -27,7 +28,21 @@ pub view Back(sampler: Sampler) {
     <Glowworms sampler={sampler}/>
   </svg>
   <Flock/>
+  <Intruders/>
   if notes.shows_order { <Numbers sampler={sampler}/> }
+}
+
+// The knots that keep moths out. They go over the moths, and are named, since the back has no legend.
+view Intruders() {
+  <svg class="overlay" viewBox={paths.view_box} aria-hidden="true">
+    for plot in settlement.intruders key plot.name() {
+      <g class="intruder" transform={Spot.in_plot(plot).translation()}>
+        <circle class="halo" r="25"/>
+        <circle r="25"/>
+        <text y="50">{plot.name()}</text>
+      </g>
+    }
+  </svg>
 }
 
 // Each knot's turn in the order of stitching.

@@ -1,10 +1,15 @@
-pattern rect { fill: #a0467d55; }
-pattern path { stroke: #ffd9b033; stroke-width: 1.2; }
+#netting rect { fill: #a0467d55; }
+#netting path { stroke: #ffd9b033; stroke-width: 1.2; }
+#stripes rect { fill: #03030a; }
+#stripes path { stroke: #70738c; stroke-width: 5; }
+#dots rect { fill: #4fd1c544; }
+#dots path { stroke: #c4fff4cc; stroke-width: 4.5; stroke-linecap: round; }
 
 .home { fill: url(#netting); }
 .home.visited { fill: #ffe7b0cc; }
-.vacant { fill: #b9c6ff1f; }
-.cluttered { fill: #05061455; }
+.vacant { fill: url(#dots); }
+.cluttered { fill: url(#stripes); }
+.darkness { mask: url(#around-islands); opacity: 0.8; }
 .rope { stroke: #ffeec499; stroke-width: 1.5; stroke-dasharray: 4 3; }
 .bed { fill: #e9a95c; stroke: #ffeec4; stroke-width: 2; stroke-dasharray: 6 3; }
 

@@ -17,10 +17,28 @@ pub view Spaces() {
       <rect width="13" height="13"/>
       <path d="M0 0 13 13M13 0 0 13"/>
     </pattern>
+    <pattern id="stripes" width="24" height="24" patternUnits="userSpaceOnUse" patternTransform="rotate(45)">
+      <rect width="24" height="24"/>
+      <path d="M12 0v24"/>
+    </pattern>
+    <pattern id="dots" width="18" height="18" patternUnits="userSpaceOnUse">
+      <rect width="18" height="18"/>
+      <path d="M4.5 4.5h.1M13.5 13.5h.1"/>
+    </pattern>
+
+    // An empty space can lie within a cluttered one's outline, like an island.
+    <mask id="around-islands">
+      <circle r={rim_radius} fill="white"/>
+      for i, space in settlement.homes.map(home => home.space) + settlement.vacant key i {
+        <polygon fill="black" points={outline(space.corners)}/>
+      }
+    </mask>
   </defs>
-  for i, corners in settlement.cluttered key i {
-    <polygon class="cluttered" points={outline(corners)}/>
-  }
+  <g class="darkness">
+    for i, corners in settlement.cluttered key i {
+      <polygon class="cluttered" points={outline(corners)}/>
+    }
+  </g>
   for i, space in settlement.vacant key i {
     <polygon class="vacant" points={outline(space.corners)}/>
   }

@@ -21,8 +21,13 @@ pub view Help(on.close) {
       </p>
       <p>
         <b>"A moth comes for every {motifs_per_moth} motifs. "</b>
-        "It slings a hammock in the largest space that has thread all round it, and no knot or "
-        "other moth inside. A space that suits several kinds gets the last of them in the moth book."
+        "It slings a hammock in the largest empty space that has thread all round it. A space that "
+        "suits several kinds gets the last of them in the moth book. One that's still vacant is dotted."
+      </p>
+      <p>
+        <b>"Moths shun a dark, striped space. "</b>
+        "A knot inside it, a loose end or a loop that hangs in from its wall keeps them out of the "
+        "whole space. The knots to blame are ringed, and a knot in the outer wall does no harm."
       </p>
       <h3>"Keys"</h3>
       <p>"The digits choose a motif. On the cloth, the arrows move and Enter stitches."</p>

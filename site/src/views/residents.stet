@@ -25,9 +25,7 @@ pub view Residents() {
       <p>"{settlement.vacant.size.with_noun("space is", "spaces are")} still vacant."</p>
     }
     if not settlement.cluttered.is_empty() {
-      <p>
-        "{settlement.cluttered.size.with_noun("dark space has", "dark spaces have")} a knot inside, which keeps moths out."
-      </p>
+      <p>{words.clutter(settlement.cluttered.size, settlement.intruders)}</p>
     }
   </div>
 }
