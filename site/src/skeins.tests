@@ -1,6 +1,6 @@
 // Compares the five skeins on the page with a plain model, which shares no sums with the rules.
 import random
-import test_tabs { BrowserTab }
+import test_tabs { BrowserTab, css, open_tab }
 import ./rules/motifs { Dye, Motif }
 import ./rules/plans
 import ./rules/plots
@@ -80,4 +80,17 @@ test "every skein adds up through a long sitting of stitching, unpicking and und
 
   // The sitting was long enough to use every motif, and to run a skein down.
   expect stitched.size == Motif.all.size and refusals > 0
+}
+
+test "a phone shows the thread that's used, as well as what's left" {
+  tab = open_tab("/")
+  tab.resize(360, 740)
+  expect tab.texts(css(".skein small")) == [
+    "40.7 cm used, 79.3 cm left",
+    "36.9 cm used, 83.1 cm left",
+    "60.1 cm used, 59.9 cm left",
+    "47 cm used, 73 cm left",
+    "40.9 cm used, 79.1 cm left",
+  ]
+  expect not tab.overflows_horizontally(css("html"))
 }
