@@ -1,6 +1,7 @@
 // Compares the five skeins on the page with a plain model, which shares no sums with the rules.
 import random
 import test_tabs { BrowserTab, css, open_tab }
+import ./rules/helpers { scattered }
 import ./rules/motifs { Dye, Motif }
 import ./rules/plans
 import ./rules/plots
@@ -93,4 +94,27 @@ test "a phone shows the thread that's used, as well as what's left" {
     "40.9 cm used, 79.1 cm left",
   ]
   expect not tab.overflows_horizontally(css("html"))
+}
+
+test "in any window, every skein shows both its figures, and they stay in their own place" {
+  set_time_limit(5m)
+
+  // A few motifs leave the longest figures on the skeins, and a full hoop has used the longest.
+  village = scattered(3, each(9, 400))
+  tab = open_village(plans.write(village))
+  for (width, height) in [
+    (360, 740), (479, 900), (480, 900), (740, 360), (820, 1180), (1088, 700),
+  ] {
+    tab.resize(width, height)
+    expect_skeins(tab, village.placements)
+    expect not tab.overflows_horizontally(css("html"))
+    figures = tab.bounding_boxes(css(".skein small > *"))
+    expect figures.size == 10
+    others = tab.bounding_boxes(css(".skein :is(h2, button, .bobbin)"))
+    for i, figure in figures {
+      expect not (figures[..i] + others).any(other => figure.overlaps(other))
+    }
+
+    expect not tab.overflows_horizontally(css(".skein, .skein small > *"))
+  }
 }
