@@ -51,10 +51,16 @@ button[aria-pressed="true"] {
 
 @media (width < 68rem) {
   .workbox { grid-template-columns: repeat(5, minmax(0, 1fr)); gap: 0.4rem; }
-  .skein { grid-template-columns: minmax(0, 1fr); align-content: start; }
+  .skein { container-type: inline-size; grid-template-columns: minmax(0, 1fr); align-content: start; }
   .tag { order: 2; flex-direction: column; align-items: center; text-align: center; }
   .bobbin { order: 1; }
-  h2, .used { display: none; }
-  small { font-size: 0.66rem; white-space: nowrap; }
+  h2 { display: none; }
+  small { line-height: 1.25; }
+  small > * { display: block; }
   button { --swatch: 2.3rem; flex-direction: column; gap: 0; font-size: 0.75rem; }
+}
+
+/* A phone's column is too narrow for a length and its word on one line. */
+@container (width < 6rem) {
+  .length { display: block; }
 }

@@ -19,8 +19,8 @@ view Skein(dye: Dye) {
     <div class="tag">
       <h2>{dye.label}</h2>
       <small>
-        <span class="used">"{words.length(thread.used_mm)} used, "</span>
-        <b>"{words.length(thread.left_mm)} left"</b>
+        <span><span class="length">{words.length(thread.used_mm)}</span>" used, "</span>
+        <b><span class="length">{words.length(thread.left_mm)}</span>" left"</b>
       </small>
     </div>
     <div class="bobbin">
