@@ -1,4 +1,4 @@
-import test_tabs { css, role, wait }
+import test_tabs { TabStorageArea, css, open_tab, role, wait }
 import ./visits { open_village }
 
 with test_tabs
@@ -16,4 +16,47 @@ test "an unreadable save is reported until that's dismissed, and its text is kep
   tab.click("Dismiss")
   tab.click("E1, bare")
   expect not tab.is_visible(apology)
+}
+
+type Save = missing | bare | sound | unreadable
+
+table village_text(save: Save) -> Str? {
+  :missing    => none
+  :bare       => ""
+  :sound      => "pond D4"
+  :unreadable => garbled
+}
+
+table book_text(save: Save) -> Str? {
+  :missing    => none
+  :bare       => `{"seen":[]}`
+  :sound      => `{"seen":["emperor"]}`
+  :unreadable => `{"seen":["hawk"]}`
+}
+
+test "the page speaks up just when the save that it would have shown can't be read" {
+  set_time_limit(120s)
+  (older, newer) = (Save.all[each(0..4)], Save.all[each(0..4)])
+  tab = open_tab("/")
+  for (area, save) in [(TabStorageArea.local, older), (TabStorageArea.unsent, newer)] {
+    tab.store(area, "village", village_text(save), is_heard: false)
+    tab.store(area, "moth-book", book_text(save), is_heard: false)
+  }
+
+  tab.reload()
+  is_lost = newer == :unreadable or newer == :missing and older == :unreadable
+  for subject in ["The saved village", "Your moth book"] {
+    expect tab.count(css(".toast", showing: "{subject} couldn't be read"))
+      == if is_lost { 1 } else { 0 }
+  }
+}
+
+test "an unreadable save is reported once, however the page comes upon it" {
+  set_time_limit(120s)
+  tab = open_village("pond D4")
+  tab.click("E3, bare")
+  step = each("hear", "link", "D1, bare", "Fresh cloth", "Undo")
+  tab.store(:unsent, "village", garbled, is_heard: step == "hear")
+  if step == "link" { tab.visit("/?village=tree-C3") } else if step != "hear" { tab.click(step) }
+  expect tab.count(css(".toast", showing: apology)) == 1
 }

@@ -165,7 +165,7 @@ test "Discard takes the village that was asked about, though another tab has mov
   expect tab.count(css(".earlier li")) == 1 and earlier_in(other) == ["cottage D4"]
 }
 
-test "a damaged entry hides no other, and isn't erased" {
+test "a damaged entry is reported, hides no other, and isn't erased" {
   set_time_limit(120s)
   tab = open_village("")
   tab.store(:unsent, "earlier/castle C5", "7")
@@ -173,6 +173,8 @@ test "a damaged entry hides no other, and isn't erased" {
   keep_cottages(tab, ["C3"])
   expect earlier_in(tab) == ["cottage C3", "pond D4"]
   expect tab.stored(:unsent, "earlier/castle C5") == "7"
+  tab.click("Earlier villages")
+  expect tab.has_text(role(:dialog), "1 earlier village couldn't be read.")
 }
 
 test "the list works by keyboard" {
