@@ -38,13 +38,39 @@ pub live sampler = plans.follow(@saved.value) else panic("a plan is checked when
 pub live can_undo = @history.can_undo()
 pub live can_redo = @history.can_redo()
 
+// The older save only matters until there's a newer one.
+live is_unreadable = @saved.is_unreadable or @saved.found is none and @saved_before.is_unreadable
+
+var has_reported = false
+
+task watch_the_save {
+  restart on @is_unreadable
+
+  report_if_unreadable()
+}
+
+fn report_if_unreadable() {
+  if @is_unreadable and not @has_reported {
+    message = "The saved village couldn't be read. Its text has been kept aside."
+    toasts.show(message, kind: :warning, duration: 0s)
+  }
+
+  @has_reported = @is_unreadable
+}
+
+// The task wouldn't see a save that's found and then written over in one handler.
+fn look_again() {
+  @saved.read_again()
+  report_if_unreadable()
+}
+
 fn checked_plan(text: Str) -> Text? { plans.follow(text).map(it => plans.write(it)) }
 
 fn plain_plan(plan: Text) -> Text { plan }
 
 // A change starts from this, since a tab that was asleep may have missed another tab's work.
 pub fn latest() -> Sampler {
-  @saved.read_again()
+  look_again()
   @sampler
 }
 
@@ -78,13 +104,13 @@ pub fn replace(next: Sampler) -> Bool {
 }
 
 pub fn step_back() {
-  @saved.read_again()
+  look_again()
   var plan = copy @saved.value
   if @history.undo(edit plan) { @saved.set(plan) }
 }
 
 pub fn step_forward() {
-  @saved.read_again()
+  look_again()
   var plan = copy @saved.value
   if @history.redo(edit plan) { @saved.set(plan) }
 }

@@ -11,6 +11,9 @@ pub const key_prefix = "earlier/"
 
 pub data Entry { key plan: Text, village: Sampler }
 
+// The entries are newest first. A plan that can't be read is only counted, and stays where it is.
+pub data Shelf { entries: List<Entry>, unreadable: Int }
+
 // Puts a village at the top of the list. Returns false if the browser won't save it.
 pub fn keep(village: Sampler) -> Bool {
   claim result == (Storage.set returned true)
@@ -21,12 +24,10 @@ pub fn keep(village: Sampler) -> Bool {
 
 pub fn discard(plan: Str) { _ = Storage.set(:unsent, key_prefix + plan, none) }
 
-// A plan that this version can't read is left where it is.
-pub fn newest_first() -> List<Entry> {
-  saved_turns()
-    .sorted()
-    .reversed()
-    .filter_map(((_, plan)) => { Entry { plan, village: try plans.follow(plan) } })
+pub fn load() -> Shelf {
+  newest_first = saved_turns().sorted().reversed()
+  entries = newest_first.filter_map(((_, plan)) => Entry { plan, village: try plans.follow(plan) })
+  Shelf { unreadable: newest_first.size - entries.size, entries }
 }
 
 // Each plan's turn. If that's been damaged, the village is still listed, as the oldest.

@@ -21,6 +21,13 @@ live newcomers = Species.all.filter(kind => {
   not @seen.has(kind) and settlement.homes.any(home => home.species == kind)
 })
 
+task report_if_unreadable {
+  run while @book.is_unreadable or @book.found is none and @book_before.is_unreadable
+
+  message = "Your moth book couldn't be read. Its text has been kept aside."
+  toasts.show(message, kind: :warning, duration: 0s)
+}
+
 task note_newcomers {
   run while hoop.is_turned and not @newcomers.is_empty()
   restart on @newcomers

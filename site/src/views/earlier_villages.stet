@@ -11,9 +11,9 @@ import ./embroidery { Embroidery }
 import ./strands { Strands }
 
 pub view EarlierVillages(on.close) {
-  var entries = earlier.newest_first()
+  var shelf = earlier.load()
   live other_tabs =
-    storage.watch(earlier.key_prefix, on.outside_change: @entries = earlier.newest_first())
+    storage.watch(earlier.key_prefix, on.outside_change: @shelf = earlier.load())
 
   fn put_back(village: Sampler) {
     if not cloth.replace(village) { return }
@@ -34,7 +34,7 @@ pub view EarlierVillages(on.close) {
     )
     if not is_sure { return }
     earlier.discard(entry.plan)
-    @entries = earlier.newest_first()
+    @shelf = earlier.load()
   }
 
   <dialog.Dialog aria-label="Earlier villages" on.close={on.close()}>
@@ -44,11 +44,14 @@ pub view EarlierVillages(on.close) {
         <button class="ghost small" on.click={on.close()}>"Back to the hoop"</button>
       </header>
       <p>
-        if @entries.is_empty() { "There are none yet. " }
+        if @shelf.entries.is_empty() { "There are none yet. " }
         "When Fresh cloth, a link or Put back replaces your village, it's kept here."
       </p>
+      if @shelf.unreadable > 0 {
+        <p>"{@shelf.unreadable.with_noun("earlier village")} couldn't be read."</p>
+      }
       <ol tabindex="-1">
-        for entry in @entries row_height 150 {
+        for entry in @shelf.entries row_height 150 {
           <Row entry={entry} on.put_back={put_back(entry.village)} on.discard={discard(entry)}/>
         }
       </ol>
