@@ -1,4 +1,5 @@
 import test_tabs { css, wait }
+import ./rules/species { Species }
 import ./visits { open_back, open_village }
 
 with test_tabs
@@ -20,4 +21,26 @@ test "a moth that's waiting on the rim isn't a sighting" {
   wait(2s)
   tab.click("Turn it over")
   expect tab.is_visible("0 of 10 seen")
+}
+
+test "the book gives each kind its own words, in the order that settles which of them wins" {
+  expect open_village("").texts(css(".book li > :is(b, small)"))
+    == Species.all.flat_map(kind => [Text(kind.label), Text(kind.haunt)])
+}
+
+test "the moth that comes is the one that the book promises" {
+  set_time_limit(120s)
+  (plan, resident, haunt) = each(
+    ("hedge A3 H3 pond B3 B5 G5 G3", "Emperor 4 sides 40.0 cm²", "A hall of 40 cm² or more"),
+    ("hedge A3 H3 pond B3 B6 E6 E3", "Muslin 4 sides 36.0 cm²", "Any ordinary space"),
+    ("hedge B3 G3 pond C3 B4 C5 E5 E3", "Muslin 5 sides 20.0 cm²", "Any ordinary space"),
+    ("pond C3 E5 C5 E3", "China-mark 3 sides 4.0 cm²", "Blue all the way round"),
+    ("wheat C3 E5 C5 E3", "Brimstone 3 sides 4.0 cm²", "Gold all the way round"),
+    ("hedge A3 G3 G7 B7 B2", "Emerald 4 sides 80.0 cm²", "Green all the way round"),
+  )
+  tab = open_back(plan)
+  expect tab.texts(css(".residents li")) == [resident]
+  wait(2s)
+  tab.click("Turn it over")
+  expect tab.texts(css(".seen small")) == [haunt]
 }
