@@ -44,3 +44,17 @@ test "the moth that comes is the one that the book promises" {
   tab.click("Turn it over")
   expect tab.texts(css(".seen small")) == [haunt]
 }
+
+test "the book says that a later kind wins, even once it's full" {
+  tab = open_village("")
+  if each(false, true) {
+    names = Species.all.map(kind => "\"{kind.name}\"").join(",")
+    tab.store(:unsent, "moth-book", "\{\"seen\":[{names}]}")
+    expect tab.is_visible("10 of 10 seen")
+  }
+
+  expect tab.has_text(
+    css(".notes"),
+    "If a space suits several kinds, the later one in this book wins.",
+  )
+}
