@@ -12,6 +12,7 @@ pub view MothBook() {
       } else {
         "Each kind wants its own sort of space between your threads. Make one, and turn the hoop over to look."
       }
+      " If a space suits several kinds, the later one in this book wins."
     </p>
   </div>
   <ul class="book">
