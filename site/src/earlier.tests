@@ -111,6 +111,20 @@ test "both questions say where the village goes, and what's stitched meanwhile g
   expect other.name_of(in_entry(0, ".threads")) == "The threads of pond D4 cottage E3"
 }
 
+test "two tabs that replace villages at the same time lose neither" {
+  set_time_limit(120s)
+  first = open_village("pond D4")
+  second = open_tab("/?village=tree-C3")
+  first.click("Fresh cloth")
+  second.click("Open it")
+  first.click("Unpick it all")
+  expect earlier_in(second) == ["tree C3", "pond D4"]
+
+  // A tab that hadn't yet seen the tree would give its own village the same turn.
+  first.store(:unsent, "earlier/well E5", first.stored(:unsent, "earlier/tree C3"))
+  expect earlier_in(first) == ["well E5", "tree C3", "pond D4"]
+}
+
 test "a village that there's no room to keep stays in the hoop" {
   set_time_limit(120s)
   tab = open_village("")
