@@ -98,6 +98,20 @@ test "a tab that slept keeps the village that it missed, and the list that it mi
   expect earlier_in(asleep) == ["tree C3", "pond D4"]
 }
 
+test "a tab that slept on a bare cloth catches up when it wakes, so Fresh cloth can be chosen" {
+  set_time_limit(120s)
+  tab = open_village("")
+  tab.click("Earlier villages")
+  tab.hide()
+  tab.store(:unsent, "earlier/pond D4", "1", is_heard: false)
+  tab.store(:unsent, "village", "tree C3", is_heard: false)
+  tab.show()
+  expect tab.count(css(".motif")) == 1 and tab.count(css(".earlier li")) == 1
+  tab.click("Back to the hoop")
+  unpick_all(tab)
+  expect earlier_in(tab) == ["tree C3", "pond D4"]
+}
+
 test "both questions say where the village goes, and what's stitched meanwhile goes with it" {
   set_time_limit(120s)
   tab = open_village("pond D4")
