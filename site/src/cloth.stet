@@ -64,6 +64,14 @@ fn look_again() {
   report_if_unreadable()
 }
 
+// A tab that slept on a bare cloth would otherwise wake with Fresh cloth disabled.
+task catch_up {
+  loop {
+    await Window.wait_for(["visibilitychange"])
+    look_again()
+  }
+}
+
 fn checked_plan(text: Str) -> Text? { plans.follow(text).map(it => plans.write(it)) }
 
 fn plain_plan(plan: Text) -> Text { plan }

@@ -15,6 +15,14 @@ pub view EarlierVillages(on.close) {
   live other_tabs =
     storage.watch(earlier.key_prefix, on.outside_change: @shelf = earlier.load())
 
+  // A tab doesn't hear the others while it's asleep.
+  task catch_up {
+    loop {
+      await Window.wait_for(["visibilitychange"])
+      @shelf = earlier.load()
+    }
+  }
+
   fn put_back(village: Sampler) {
     if not cloth.replace(village) { return }
     needle.report("That village is back in the hoop.")
