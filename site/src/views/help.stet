@@ -21,8 +21,9 @@ pub view Help(on.close) {
       </p>
       <p>
         <b>"A moth comes for every {motifs_per_moth} motifs. "</b>
-        "It slings a hammock in the largest empty space that has thread all round it. A space that "
-        "suits several kinds gets the last of them in the moth book. One that's still vacant is dotted."
+        "It slings a hammock in the largest empty space that has thread all round it, and any "
+        "that are left vacant are dotted. A space that suits several kinds gets the last of them in "
+        "the moth book."
       </p>
       <p>
         <b>"Moths shun a dark, striped space. "</b>
