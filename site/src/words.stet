@@ -55,7 +55,10 @@ pub fn clutter(spaces: Int, knots: [Plot]) -> Text {
   dark = spaces.with_noun("dark space")
   names = knots.map(plot => plot.name())
   last = names.last() else panic("whatever hangs into a space has a knot")
-  if names.size == 1 { return "The ringed knot at {last} keeps moths out of {dark}." }
+  if names.size == 1 {
+    return "The ringed knot at {last} keeps moths out of {dark}."
+  }
+
   "The ringed knots at {names[..names.size - 1].join(", ")} and {last} keep moths out of {dark}."
 }
 

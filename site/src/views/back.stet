@@ -32,7 +32,8 @@ pub view Back(sampler: Sampler) {
   if notes.shows_order { <Numbers sampler={sampler}/> }
 }
 
-// The knots that keep moths out. They go over the moths, and are named, since the back has no legend.
+// The knots that keep moths out. They go over the moths, and are named, since the back has no
+// legend.
 view Intruders() {
   <svg class="overlay" viewBox={paths.view_box} aria-hidden="true">
     for plot in settlement.intruders key plot.name() {

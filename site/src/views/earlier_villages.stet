@@ -12,8 +12,7 @@ import ./strands { Strands }
 
 pub view EarlierVillages(on.close) {
   var shelf = earlier.load()
-  live other_tabs =
-    storage.watch(earlier.key_prefix, on.outside_change: @shelf = earlier.load())
+  live other_tabs = storage.watch(earlier.key_prefix, on.outside_change: @shelf = earlier.load())
 
   // A tab doesn't hear the others while it's asleep.
   task catch_up {
@@ -95,7 +94,9 @@ view Row(entry: Entry, on.put_back, on.discard) {
       <button class="small" aria-describedby={threads_id} on.click={on.put_back()}>
         "Put back"
       </button>
-      <button class="ghost small" aria-describedby={threads_id} on.click={on.discard()}>"Discard"</button>
+      <button class="ghost small" aria-describedby={threads_id} on.click={on.discard()}>
+        "Discard"
+      </button>
     </div>
   </li>
 }

@@ -17,7 +17,13 @@ pub view Spaces() {
       <rect width="13" height="13"/>
       <path d="M0 0 13 13M13 0 0 13"/>
     </pattern>
-    <pattern id="stripes" width="24" height="24" patternUnits="userSpaceOnUse" patternTransform="rotate(45)">
+    <pattern
+      id="stripes"
+      width="24"
+      height="24"
+      patternUnits="userSpaceOnUse"
+      patternTransform="rotate(45)"
+    >
       <rect width="24" height="24"/>
       <path d="M12 0v24"/>
     </pattern>
