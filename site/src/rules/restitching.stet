@@ -4,6 +4,7 @@ import random
 import ./motifs { Dye }
 import ./plots { Plot }
 import ./sampler { Sampler, beginning_fits, fit_skein, remainder_fits }
+import ./threads { Placement }
 
 const swaps_per_motif = 4
 
@@ -13,6 +14,13 @@ pub spec fn is_next_step(earlier: Sampler, later: Sampler) -> Bool {
   is_permutation(now, was)
     or now.size == was.size + 1 and now[..was.size] == was
     or any plot: Plot { now == was.filter(placed => placed.plot != plot) }
+}
+
+// The same motifs on the same plots, in any order.
+pub fn are_same_motifs(a: [Placement], b: [Placement]) -> Bool {
+  claim result == is_permutation(a, b)
+
+  (a + b).all(placed => a.count(it => it == placed) == b.count(it => it == placed))
 }
 
 // Takes a motif out. Its thread then runs straight from the motif before it to the one after.
@@ -52,6 +60,39 @@ pub fn moved(sampler: Sampler, from: Size, to: Size) -> Sampler {
   var order = sampler.placements
   placed = order.remove(from)
   order.insert(to, placed)
+  Sampler.of(order)
+}
+
+// Takes one color through its motifs by another route. They share out the turns that the color had,
+// and the other motifs keep theirs. It fails if the skein is too short for that.
+pub fn rethreaded(sampler: Sampler, dye: Dye, route: [Placement]) -> Sampler {
+  require are_same_motifs(route, sampler.thread(dye).stops)
+  claim if succeeds { result.thread(dye).stops == route }
+  claim if succeeds {
+    every turn, was in sampler.placements {
+      now = result.placements[turn]
+      if was.motif.dye == dye { now.motif.dye == dye } else { now == was }
+    }
+  }
+
+  claim succeeds == (threads.length_through(route) <= threads.skein_mm)
+
+  // Neither the front nor any other color's thread changes.
+  claim if succeeds { is_permutation(result.placements, sampler.placements) }
+  claim every other: Dye {
+    if succeeds and other != dye { result.thread(other) == sampler.thread(other) }
+  }
+
+  var order = List<Placement>(), taken = 0
+  for placed in sampler.placements {
+    if placed.motif.dye == dye {
+      order.push(route[taken])
+      taken += 1
+    } else {
+      order.push(placed)
+    }
+  }
+
   Sampler.of(order)
 }
 

@@ -17,6 +17,19 @@ pub spec fn length_through(stops: [Placement]) -> Int {
   length_through(earlier) + carried + last.motif.thread_mm
 }
 
+// What a route would take, even if that's more than a skein has.
+pub fn needed_mm(stops: [Placement]) -> Int {
+  claim result == length_through(stops)
+
+  var total = 0
+  for at, stop in stops {
+    if at > 0 { total += carry_mm(stops[at - 1].plot, stop.plot) }
+    total += stop.motif.thread_mm
+  }
+
+  total
+}
+
 pub type Thread {
   pub readonly stops: List<Placement>,
   pub readonly used_mm: Int,
