@@ -39,7 +39,7 @@ view Page() {
     class="room"
     class.light={not hoop.is_turned}
     class.dark={hoop.is_turned}
-    on.keydown={if @listener.press(event, commands.all) is some(chosen) { commands.run(chosen) }}
+    on.keydown={if @listener.press(event, commands.in_use) is some(chosen) { commands.run(chosen) }}
   >
     <header>
       <h1>"The Village on the Back"</h1>

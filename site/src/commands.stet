@@ -3,9 +3,10 @@ import widgets/shortcuts { Command }
 import ./cloth
 import ./hoop
 import ./needle
+import ./rethreading
 import ./rules/motifs { Motif }
 
-pub type Action = turn_over | light | unpick | undo | redo | choose(Motif)
+pub type Action = turn_over | light | unpick | undo | redo | take_back | cancel | choose(Motif)
 
 pub const all: List<Command<Action>> = [
   Command { id: Action.turn_over, label: "Turn it over", keys: "t" },
@@ -13,10 +14,15 @@ pub const all: List<Command<Action>> = [
   Command { id: Action.unpick, label: "Unpick", keys: "u" },
   Command { id: Action.undo, label: "Undo", keys: "mod+z" },
   Command { id: Action.redo, label: "Redo", keys: "mod+shift+z" },
+  Command { id: Action.take_back, label: "Take back", keys: "backspace" },
+  Command { id: Action.cancel, label: "Cancel", keys: "escape" },
 ]
   + Motif.all.map(motif => {
     Command { id: Action.choose(motif), label: motif.label, keys: "{(Int(motif) + 1) % 10}" }
   })
+
+// Backspace and Escape are the browser's, unless a color is being rethreaded.
+pub live in_use = all.filter(it => rethreading.draft is not none or it.id is not :take_back | :cancel)
 
 pub fn describe(chosen: Action) -> Command<Action> {
   all.first_where(it => it.id == chosen) else panic("every action is listed")
@@ -27,6 +33,7 @@ pub fn is_possible(chosen: Action) -> Bool {
     :light => not hoop.is_turned
     :undo => cloth.can_undo
     :redo => cloth.can_redo
+    :take_back => rethreading.can_take_back
     else => true
   }
 }
@@ -42,6 +49,8 @@ pub fn run(chosen: Action) {
     :unpick => needle.toggle_unpicking()
     :undo => cloth.step_back()
     :redo => cloth.step_forward()
+    :take_back => rethreading.take_back()
+    :cancel => rethreading.stop()
     :choose(motif) => needle.pick_up(:stitch(motif))
   }
 }

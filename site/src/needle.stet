@@ -1,6 +1,7 @@
 // What the player is holding, where it's pointed, and what came of using it.
 import ./cloth
 import ./hoop
+import ./rethreading
 import ./rules/motifs { Motif }
 import ./rules/plots { Plot }
 import ./rules/restitching
@@ -41,6 +42,7 @@ pub live remark = if @news is some((text, about)) and about == cloth.sampler {
 }
 
 fn advice() -> Text {
+  if rethreading.draft is some(draft) { return words.route(draft.dye, draft.route) }
   if hoop.is_turned {
     return words.housing(settlement.homes.size, settlement.waiting)
   }

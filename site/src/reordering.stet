@@ -31,7 +31,7 @@ pub fn give_turn(plot: Plot, turn: Size) {
   adopt(next, "The threads lie as before. Move a motif past another of its own color.")
 }
 
-fn adopt(next: Sampler, if_unchanged: Str) {
+pub fn adopt(next: Sampler, if_unchanged: Str) {
   is_unchanged = next.strands() == cloth.sampler.strands()
   extra_mm = used_mm(next) - used_mm(cloth.sampler)
   cloth.mount(next)

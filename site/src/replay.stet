@@ -20,6 +20,8 @@ pub fn toggle() {
   @count = 0
 }
 
+pub fn stop() { @subject = none }
+
 task advance {
   run while @is_playing
 

@@ -1,5 +1,6 @@
 // Helpers for the page's tests.
-import test_tabs { BrowserTab, css, open_tab, wait }
+import test_tabs { BrowserTab, css, open_tab, role, wait }
+import ./rules/motifs { Dye }
 
 // Opens the page with this plan already in the hoop.
 pub fn open_village(plan: Str) -> BrowserTab {
@@ -52,4 +53,13 @@ pub fn in_entry(row: Int, selector: Str, text: Str? = none) -> Text {
 pub fn put_back(tab: BrowserTab, row: Int) {
   tab.click("Earlier villages")
   tab.click(in_entry(row, "button", text: "Put back"))
+}
+
+pub fn knot(plot: Str) -> Text { css("#knot-{plot}") }
+
+// Begins to rethread a color, and chooses these knots.
+pub fn rethread(tab: BrowserTab, dye: Dye, route: Str) {
+  tab.click("Rethread")
+  tab.click(role(:menuitem, dye.label))
+  for plot in route.words() { tab.click(knot(plot)) }
 }

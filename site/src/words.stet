@@ -1,9 +1,10 @@
 // How the page puts measurements and refusals into words.
 import ./rules/moths { motifs_per_moth }
+import ./rules/motifs { Dye }
 import ./rules/plots { Plot }
 import ./rules/sampler { Refusal, Sampler }
 import ./rules/spaces { square_cm }
-import ./rules/threads { Placement }
+import ./rules/threads { Placement, needed_mm, skein_mm }
 
 pub fn length(mm: Int) -> Text {
   if mm % 10 == 0 { "{mm / 10} cm" } else { "{mm / 10}.{mm % 10} cm" }
@@ -60,6 +61,18 @@ pub fn clutter(spaces: Int, knots: [Plot]) -> Text {
   }
 
   "The ringed knots at {names[..names.size - 1].join(", ")} and {last} keep moths out of {dark}."
+}
+
+// How far a rethreading has got.
+pub fn route(dye: Dye, knots: [Placement]) -> Text {
+  if knots.is_empty() { return "Choose the {dye.name} knots, one after another." }
+  names = knots.map(knot => knot.plot.name()).join(" ")
+  "The new {dye.name} route is {names}, and takes {length(needed_mm(knots))} so far."
+}
+
+pub fn shortfall(dye: Dye, knots: [Placement]) -> Text {
+  needed = "That order needs {length(needed_mm(knots))} of {dye.name}"
+  "{needed}, but the skein is only {length(skein_mm)} long."
 }
 
 pub fn reordering(extra_mm: Int) -> Text {

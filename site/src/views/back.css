@@ -7,6 +7,9 @@ text { scale: -1 1; text-anchor: middle; dominant-baseline: central; }
 
 .number text { font: 700 21px var(--font-sans); fill: #1a1420; }
 
+/* Their rings would look like knots to choose. */
+.faded { opacity: 0.35; }
+
 .intruder circle { fill: none; stroke: #fff; stroke-width: 6; }
 .intruder .halo { stroke: #0c0d24; stroke-width: 13; }
 

@@ -1,10 +1,12 @@
 // The back of the cloth. It's drawn in the front's coordinates, and turning the hoop mirrors it.
 import ../art/crosses { crosses_of, joins_of }
 import ../art/paths { Spot }
+import ../rethreading
 import ../rules/sampler { Sampler }
 import ../settlement
 import ./flock { Flock, Spaces }
 import ./frame { Frame }
+import ./new_route { NewRoute }
 import ./notes
 import ./strands { Glowworms, Strands, Tangles }
 
@@ -21,7 +23,7 @@ pub view Back(sampler: Sampler) {
       />
     }
     <Spaces/>
-    <Strands sampler={sampler}/>
+    <Strands sampler={sampler} standing_out={rethreading.draft?.dye}/>
     <Tangles sampler={sampler}/>
   </Frame>
   <svg class="overlay" viewBox={paths.view_box} aria-hidden="true">
@@ -29,13 +31,17 @@ pub view Back(sampler: Sampler) {
   </svg>
   <Flock/>
   <Intruders/>
-  if notes.shows_order { <Numbers sampler={sampler}/> }
+  if rethreading.draft is some(draft) {
+    <NewRoute draft={draft}/>
+  } else if notes.shows_order {
+    <Numbers sampler={sampler}/>
+  }
 }
 
 // The knots that keep moths out. They go over the moths, and are named, since the back has no
 // legend.
 view Intruders() {
-  <svg class="overlay" viewBox={paths.view_box} aria-hidden="true">
+  <svg class="overlay" class.faded={rethreading.draft is not none} viewBox={paths.view_box} aria-hidden="true">
     for plot in settlement.intruders key plot.name() {
       <g class="intruder" transform={Spot.in_plot(plot).translation()}>
         <circle class="halo" r="25"/>

@@ -30,8 +30,16 @@ pub view Help(on.close) {
         "A knot inside it, a loose end or a loop that hangs in from its wall keeps them out of the "
         "whole space. The knots to blame are ringed, and a knot in the outer wall does no harm."
       </p>
+      <p>
+        <b>"Rethread gives one color a new route. "</b>
+        "On the back, choose a color and then its knots, one after another. Nothing changes until "
+        "the last knot, so you can take one back, or cancel."
+      </p>
       <h3>"Keys"</h3>
-      <p>"The digits choose a motif. On the cloth, the arrows move and Enter stitches."</p>
+      <p>
+        "The digits choose a motif. On the cloth, the arrows move and Enter stitches. While you "
+        "rethread, Tab and the arrows go from knot to knot, and Enter chooses one."
+      </p>
       <shortcuts.Sheet commands={commands.all.filter(it => it.id is not :choose(_))}/>
       <button class="primary" on.click={on.close()}>"Back to the hoop"</button>
     </div>

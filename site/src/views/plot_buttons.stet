@@ -7,7 +7,7 @@ import ../rules/plots { Plot }
 // This is how long the turn takes in stage.css.
 const turning_time = 800ms
 
-table step_for(key: Str) -> (Int, Int)? {
+pub table step_for(key: Str) -> (Int, Int)? {
   "ArrowLeft"  => (-1, 0)
   "ArrowRight" => (1, 0)
   "ArrowUp"    => (0, -1)

@@ -8,7 +8,7 @@ import ./front { Front }
 import ./toolbar { Toolbar }
 
 pub view Stage() {
-  <div class="stand">
+  <div id="stand" class="stand">
     <div class="hoop" class.turned={hoop.is_turned}>
       <div class="face front" inert={hoop.is_turned}><Front sampler={cloth.sampler}/></div>
       <div class="face back" inert={not hoop.is_turned}><Back sampler={replay.shown}/></div>

@@ -5,6 +5,8 @@ polyline, .tangle { fill: none; stroke-linecap: round; stroke-linejoin: round; }
 .twist { stroke: var(--pale); stroke-width: 3.2; }
 .knot { fill: var(--middling); stroke: var(--pale); stroke-width: 2.5; }
 .tangle { stroke: #efe6cf; stroke-width: 1.4; opacity: 0.6; }
+.bold { stroke-width: 12; }
+.faded { opacity: 0.4; }
 
 @media (prefers-reduced-motion: no-preference) {
   .glowworm {

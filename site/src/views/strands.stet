@@ -8,16 +8,20 @@ fn route(sampler: Sampler, dye: Dye) -> Text {
   paths.through(sampler.thread(dye).stops.map(stop => Spot.in_plot(stop.plot)))
 }
 
-pub view Strands(sampler: Sampler) {
+// If one color is to stand out, the others fade.
+pub view Strands(sampler: Sampler, standing_out: Dye? = none) {
+  faded = Dye.all.filter(dye => standing_out is not none and standing_out != dye)
+
   for dye in Dye.all {
-    <polyline class="shadow" points={route(sampler, dye)}/>
-    <polyline class="thread dye-{dye.name}" points={route(sampler, dye)}/>
+    <polyline class="shadow" class.faded={faded.has(dye)} points={route(sampler, dye)}/>
+    <polyline class="thread dye-{dye.name}" class.bold={standing_out == dye} class.faded={faded.has(dye)} points={route(sampler, dye)}/>
   }
 
   // The twists go over every thread, so that both colors show where one lies along another.
   for dye in Dye.all {
     <polyline
       class="twist dye-{dye.name}"
+      class.faded={faded.has(dye)}
       stroke-dasharray="2 {11 + Int(dye)}"
       points={route(sampler, dye)}
     />
@@ -25,6 +29,7 @@ pub view Strands(sampler: Sampler) {
   for placed in sampler.placements key placed.plot.name() {
     <circle
       class="knot dye-{placed.motif.dye.name}"
+      class.faded={faded.has(placed.motif.dye)}
       r="8"
       transform={Spot.in_plot(placed.plot).translation()}
     />

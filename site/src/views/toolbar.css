@@ -13,6 +13,8 @@ button[aria-pressed="true"] {
   box-shadow: 0 0 0 2px var(--highlight);
 }
 
+i { width: 0.8rem; height: 0.8rem; border-radius: 50%; background: var(--middling); }
+
 @media (width < 68rem) {
   .toolbar { gap: 0.3rem; }
   .toolbar button:not(.icon) { padding-inline: 0.5rem; font-size: 0.82rem; }

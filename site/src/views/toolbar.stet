@@ -1,19 +1,48 @@
 // The buttons under the hoop.
 import icons { Icon }
+import widgets/menus
 import ../commands { Action }
 import ../hoop
 import ../needle
+import ../rethreading
+import ../rules/motifs { Dye }
 
 pub view Toolbar() {
   <div class="toolbar">
     <Labeled does={:turn_over} class="primary"><Icon name={icons.rotate_3d}/></Labeled>
-    <Labeled does={:light} aria-pressed={hoop.is_lit}><Icon name={icons.sun}/></Labeled>
-    <Labeled does={:unpick} aria-pressed={needle.tool == :unpick}>
-      <Icon name={icons.scissors}/>
-    </Labeled>
+    if rethreading.draft is not none {
+      <Labeled does={:take_back}><Icon name={icons.delete}/></Labeled>
+      <Labeled does={:cancel}><Icon name={icons.x}/></Labeled>
+    } else {
+      if hoop.is_turned {
+        <Rethread/>
+      } else {
+        <Labeled does={:light} aria-pressed={hoop.is_lit}><Icon name={icons.sun}/></Labeled>
+      }
+      <Labeled does={:unpick} aria-pressed={needle.tool == :unpick}>
+        <Icon name={icons.scissors}/>
+      </Labeled>
+    }
     <Unlabeled does={:undo}><Icon name={icons.undo_2}/></Unlabeled>
     <Unlabeled does={:redo}><Icon name={icons.redo_2}/></Unlabeled>
   </div>
+}
+
+view Rethread() {
+  <menus.Menu id="rethread" class="rethread" disabled={not Dye.all.any(dye => rethreading.is_possible(dye))}>
+    view label() { <Icon name={icons.route}/>"Rethread" }
+    for dye in Dye.all {
+      <menus.MenuItem disabled={not rethreading.is_possible(dye)} on.click={begin(dye)}>
+        <i class="dye-{dye.name}"></i>
+        {dye.label}
+      </menus.MenuItem>
+    }
+  </menus.Menu>
+}
+
+fn begin(dye: Dye) {
+  rethreading.begin(dye)
+  Window.scroll_into_view("stand")
 }
 
 pub view Labeled(does: Action, children: view(), ...button) {
