@@ -1,7 +1,8 @@
 import random
-import ./motifs { Motif }
+import ./motifs { Dye, Motif }
 import ./plans
 import ./plots { Plot }
+import ./restitching
 import ./sampler { Sampler }
 import ./threads { Placement }
 
@@ -21,4 +22,20 @@ pub fn scattered(seed: u64, tries: Int, over: [Plot] = plots.all) -> Sampler {
   }
 
   sampler
+}
+
+// Gives each color that has some of these plots a new route through them, in that order.
+pub fn rerouted(village: Sampler, route: Str) -> Sampler {
+  stops = route.words().list().map(name => {
+    village.placements.first_where(it => it.plot == plot(name)) else panic("that plot is bare")
+  })
+
+  var latest = village
+  for dye in Dye.all {
+    own = stops.filter(it => it.motif.dye == dye)
+    if own.is_empty() { continue }
+    latest = restitching.rethreaded(latest, dye, own) catch _ { panic("the skein is too short") }
+  }
+
+  latest
 }

@@ -1,0 +1,67 @@
+// The set villages, each with a wish that's met by changing only its order.
+import ./moths { Underside }
+import ./plans
+import ./roads
+import ./sampler { Sampler }
+import ./species { Species }
+
+// One part of a wish.
+pub type Part = all_housed | no_vacant_space | no_dark_space | no_tangle | resident(Species)
+
+// `least_mm` is the least thread of any order that meets the wish.
+pub table Commission | label: Str        | least_mm: Int {
+  lodger             | "The Lodger"      | 478
+  two_lamps          | "Two Lamps"       | 941
+  no_vacancies       | "No Vacancies"    | 991
+  quiet_lane         | "Quiet Lane"      | 957
+  great_and_small    | "Great and Small" | 1170
+  market_day         | "Market Day"      | 1684
+}
+
+table starting_plan(commission: Commission) -> Str {
+  :lodger          => "cottage C3 D3 F3 F5 C5"
+  :two_lamps       => "cottage B3 C3 chapel E2 cottage G3 F5 pond B6 C6 D4 well F6"
+  :no_vacancies    => "lane B4 C4 D4 windmill F2 lane F5 wheat C6 D6 beehive G4 wheat E2 cottage B3 C3 E6"
+  :quiet_lane      => "hedge B2 tree F2 hedge F6 tree B6 lane D2 D4 D6 windmill F4 pond B3 B4 well C4"
+  :great_and_small => "hedge B2 tree G2 hedge G7 tree B7 hedge C7 cottage D2 E2 chapel A4 pond H5 H6 well E8"
+  :market_day      => market_day_plan
+}
+
+const market_day_plan = """
+  cottage B3 C3 chapel E2 cottage F5 pond C6 D6 well E4 tree C1 A5 G6 hedge F7 wheat G3 H3
+  beehive E8 lane D3 D4 windmill G2 lane B5
+  """
+
+const starts: List<Sampler> = Commission.all.map(commission => {
+  plans.follow(starting_plan(commission)) else panic("a commission keeps the rules")
+})
+
+// The village in its starting order.
+pub fn Commission.start(self) -> Sampler { starts[Int(self)] }
+
+pub fn Commission.wish(self) -> List<Part> {
+  match self {
+    :lodger => [:all_housed]
+    :two_lamps => [:resident(:cinnabar), :resident(:china_mark)]
+    :no_vacancies => [:all_housed, :no_vacant_space, :no_dark_space]
+    :quiet_lane => [:all_housed, :no_tangle]
+    :great_and_small => [:resident(:emperor), :resident(:pygmy)]
+    :market_day => [:resident(:garden_tiger), :resident(:lace_border)]
+  }
+}
+
+// The parts of the wish that this village doesn't meet.
+pub fn Commission.missed_by(self, village: Sampler) -> List<Part> {
+  underside = Underside.of(village)
+  @wish().filter(part => not holds(part, village, underside))
+}
+
+fn holds(part: Part, village: Sampler, underside: Underside) -> Bool {
+  match part {
+    :all_housed => underside.settled.waiting == 0
+    :no_vacant_space => underside.settled.vacant.is_empty()
+    :no_dark_space => underside.cluttered.is_empty()
+    :no_tangle => roads.tangles(village.strands()).is_empty()
+    :resident(kind) => underside.settled.homes.any(home => Species.living_in(home) == kind)
+  }
+}
