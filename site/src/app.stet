@@ -12,6 +12,7 @@ import ./views/errands { Errands }
 import ./views/moth_book { MothBook }
 import ./views/notes { BackNotes }
 import ./views/stage { Stage }
+import ./views/wish { Wish }
 import ./views/workbox { Workbox }
 
 with Copier = BrowserCopier {}
@@ -32,6 +33,11 @@ claim before earlier.keep(village) { cloth.is_own_work(village) }
 // A kept village only goes when the player agrees to that.
 claim before earlier.discard(_) { dialog.confirm returned true }
 
+// Nothing that's done in a commission changes the player's own village, or the earlier ones.
+claim before cloth.save_own(_) { last cloth.open_commission() returned none }
+claim before earlier.keep(_) { last cloth.open_commission() returned none }
+claim before earlier.discard(_) { last cloth.open_commission() returned none }
+
 view Page() {
   var listener = shortcuts.Listener()
 
@@ -43,8 +49,11 @@ view Page() {
   >
     <header>
       <h1>"The Village on the Back"</h1>
-      <p>"Stitch a tidy village. Moths move into the threads that you leave behind it."</p>
+      if cloth.commission is none {
+        <p>"Stitch a tidy village. Moths move into the threads that you leave behind it."</p>
+      }
       <Errands/>
+      if cloth.commission is some(commission) { <Wish commission={commission}/> }
     </header>
     <div class="skeins"><Workbox/></div>
     <div class="stage"><Stage/></div>

@@ -1,8 +1,11 @@
-// The work in the hoop, which is saved in the browser, and the steps that led to it.
+// The work in the hoop, which is the player's own village unless they've taken up a commission.
+// Their own is saved here, with the steps that led to it.
 import storage
 import extra/undo
 import widgets/toasts
 import ./earlier
+import ./orders
+import ./rules/commissions { Commission }
 import ./rules/plans
 import ./rules/sampler { Sampler }
 
@@ -13,6 +16,8 @@ const example_plan = """
   cottage F5
   """
 const example = plans.follow(example_plan) else panic("the example keeps the rules")
+
+pub var commission: Commission? = none
 
 var history = undo.History<Text>.new()
 
@@ -34,9 +39,11 @@ live saved = storage.slot(
   on.outside_change: @history.clear(),
 )
 
-pub live sampler = plans.follow(@saved.value) else panic("a plan is checked when it's loaded")
-pub live can_undo = @history.can_undo()
-pub live can_redo = @history.can_redo()
+live own = plans.follow(@saved.value) else panic("a plan is checked when it's loaded")
+
+pub live sampler = if @commission is some(open) { orders.village_of(open) } else { @own }
+pub live can_undo = if @commission is some(open) { orders.can_undo(open) } else { @history.can_undo() }
+pub live can_redo = if @commission is some(open) { orders.can_redo(open) } else { @history.can_redo() }
 
 // The older save only matters until there's a newer one.
 live is_unreadable = @saved.is_unreadable or @saved.found is none and @saved_before.is_unreadable
@@ -62,6 +69,7 @@ fn report_if_unreadable() {
 fn look_again() {
   @saved.read_again()
   report_if_unreadable()
+  if @commission is not none { orders.look_again() }
 }
 
 // A tab that slept on a bare cloth would otherwise wake with Fresh cloth disabled.
@@ -82,6 +90,17 @@ pub fn latest() -> Sampler {
   @sampler
 }
 
+// None brings back the player's own village.
+pub fn switch_to(chosen: Commission?) {
+  @commission = chosen
+  look_again()
+}
+
+// This is a call, so that a claim can say what has to wait for it.
+pub fn open_commission() -> Commission? { @commission }
+
+fn save_own(plan: Text) { @saved.set(plan) }
+
 pub fn is_own_work(work: Sampler) -> Bool { work != example and not work.placements.is_empty() }
 
 pub fn has_own_work() -> Bool { is_own_work(latest()) }
@@ -89,13 +108,15 @@ pub fn has_own_work() -> Bool { is_own_work(latest()) }
 // Puts this in the hoop, as one step that can be undone.
 pub fn mount(next: Sampler) {
   if next == latest() { return }
+  if open_commission() is some(open) { return orders.change(open, next) }
   @history.record(@saved.value)
-  @saved.set(plans.write(next))
+  save_own(plans.write(next))
 }
 
 // Mounts another village, and keeps the player's own among the earlier ones. If that can't be kept,
-// it stays in the hoop, the player is told, and this returns false.
+// it stays in the hoop, the player is told, and this returns false. Nor does a commission give way.
 pub fn replace(next: Sampler) -> Bool {
+  if open_commission() is not none { return false }
   work = latest()
   if work == next { return true }
   if is_own_work(work) and not earlier.keep(work) {
@@ -113,12 +134,14 @@ pub fn replace(next: Sampler) -> Bool {
 
 pub fn step_back() {
   look_again()
+  if open_commission() is some(open) { return orders.step_back(open) }
   var plan = copy @saved.value
-  if @history.undo(edit plan) { @saved.set(plan) }
+  if @history.undo(edit plan) { save_own(plan) }
 }
 
 pub fn step_forward() {
   look_again()
+  if open_commission() is some(open) { return orders.step_forward(open) }
   var plan = copy @saved.value
-  if @history.redo(edit plan) { @saved.set(plan) }
+  if @history.redo(edit plan) { save_own(plan) }
 }

@@ -31,6 +31,7 @@ pub fn describe(chosen: Action) -> Command<Action> {
 pub fn is_possible(chosen: Action) -> Bool {
   match chosen {
     :light => not hoop.is_turned
+    :unpick | :choose(_) => cloth.commission is none
     :undo => cloth.can_undo
     :redo => cloth.can_redo
     :take_back => rethreading.can_take_back

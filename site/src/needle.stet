@@ -22,8 +22,10 @@ var aim: Plot? = none
 // What just happened. It's shown until the work changes, or the needle is pointed somewhere else.
 var news: (Text, Sampler)? = none
 
+pub live is_unpicking = @tool == :unpick and cloth.commission is none
+
 // What would be stitched where the needle is pointed, whether or not that's allowed.
-live attempt = if (@tool, @aim) is (:stitch(motif), some(plot)) {
+live attempt = if (@tool, @aim, cloth.commission) is (:stitch(motif), some(plot), none) {
   some(Placement { motif, plot })
 } else {
   none
@@ -45,6 +47,10 @@ fn advice() -> Text {
   if rethreading.draft is some(draft) { return words.route(draft.dye, draft.route) }
   if hoop.is_turned {
     return words.housing(settlement.homes.size, settlement.waiting)
+  }
+
+  if cloth.commission is not none {
+    return "A commission can't be stitched or unpicked. Turn it over to change its order."
   }
 
   if @attempt is some(next) { return words.forecast(cloth.sampler, next) }
@@ -85,6 +91,7 @@ pub fn leave(plot: Plot) {
 }
 
 pub fn use_on(plot: Plot) {
+  if cloth.commission is not none { return }
   @aim = none
   report(match @tool {
     :stitch(motif) => stitch(Placement { motif, plot })

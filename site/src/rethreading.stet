@@ -67,10 +67,11 @@ pub fn take_back() {
   if edit @begun is some(it) { _ = it.route.pop() }
 }
 
+pub fn give_up() { @begun = none }
+
 // The knots' buttons go, so the focus returns to where the rethreading began.
 pub fn stop() {
-  if @draft is none { return }
-  @begun = none
+  give_up()
   needle.forget_news()
   Window.focus("rethread")
 }

@@ -1,6 +1,7 @@
 // Helpers for the page's tests.
 import test_tabs { BrowserTab, css, open_tab, role, wait }
 import ./rules/motifs { Dye }
+import ./rules/plots
 
 // Opens the page with this plan already in the hoop.
 pub fn open_village(plan: Str) -> BrowserTab {
@@ -62,4 +63,19 @@ pub fn rethread(tab: BrowserTab, dye: Dye, route: Str) {
   tab.click("Rethread")
   tab.click(role(:menuitem, dye.label))
   for plot in route.words() { tab.click(knot(plot)) }
+}
+
+pub fn open_commission(tab: BrowserTab, name: Str) {
+  tab.click("Commissions")
+  tab.click(role(:button, name))
+  wait(1s)
+}
+
+// A color's knots on the back, in the order that its thread is drawn through them.
+pub fn route_in(tab: BrowserTab, dye: Dye) -> Text {
+  points = tab.attribute(css(".back .thread.dye-{dye.name}"), "points") else panic("it has no points")
+  points.words().list().map(point => {
+    plot = plots.all.first_where(it => "{it.column * 110 - 385},{it.row * 110 - 385}" == point)
+    (plot else panic("that isn't a plot")).name()
+  }).join(" ")
 }

@@ -1,4 +1,5 @@
 // How the page puts measurements and refusals into words.
+import ./rules/commissions { Part }
 import ./rules/moths { motifs_per_moth }
 import ./rules/motifs { Dye }
 import ./rules/plots { Plot }
@@ -61,6 +62,16 @@ pub fn clutter(spaces: Int, knots: [Plot]) -> Text {
   }
 
   "The ringed knots at {names[..names.size - 1].join(", ")} and {last} keep moths out of {dark}."
+}
+
+pub fn part(wanted: Part) -> Text {
+  match wanted {
+    :all_housed => "Every moth has a home"
+    :no_vacant_space => "No vacant space"
+    :no_dark_space => "No dark space"
+    :no_tangle => "No tangle"
+    :resident(kind) => "{if kind.label[0] is 'A' | 'E' | 'I' | 'O' | 'U' { "An" } else { "A" }} {kind.label}"
+  }
 }
 
 // How far a rethreading has got.

@@ -1,6 +1,7 @@
 // The set villages, each with a wish that's met by changing only its order.
 import ./moths { Underside }
 import ./plans
+import ./restitching { are_same_motifs }
 import ./roads
 import ./sampler { Sampler }
 import ./species { Species }
@@ -38,6 +39,18 @@ const starts: List<Sampler> = Commission.all.map(commission => {
 
 // The village in its starting order.
 pub fn Commission.start(self) -> Sampler { starts[Int(self)] }
+
+pub fn Commission.is_own_village(self, village: Sampler) -> Bool {
+  are_same_motifs(village.placements, @start().placements)
+}
+
+// Returns none unless the plan is this commission's village, in some order.
+pub fn Commission.order_in(self, plan: Str) -> Sampler? {
+  claim if result is some(village) { is_permutation(village.placements, @start().placements) }
+
+  village = try plans.follow(plan)
+  if @is_own_village(village) { village } else { none }
+}
 
 pub fn Commission.wish(self) -> List<Part> {
   match self {

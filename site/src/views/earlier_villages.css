@@ -15,7 +15,6 @@ li {
 
 svg { width: 100%; height: auto; }
 circle { stroke: #b98f58; stroke-width: 40; }
-.sampler circle { fill: #faf5e7; }
 .threads circle { fill: #252b52; }
 
 /* The threads are seen from behind, as on the hoop. At this size, they'd be too fine to make out. */
@@ -23,7 +22,6 @@ circle { stroke: #b98f58; stroke-width: 40; }
 .threads :global(.thread) { stroke-width: 18; }
 .threads :global(.twist) { stroke-width: 9; }
 .threads :global(.knot) { stroke-width: 24; }
-.sampler :global(.embroidery) { stroke-width: 6; }
 
 .choices { display: grid; justify-self: end; gap: 0.3rem; text-align: center; }
 .choices button:not(.ghost) { border: 1px solid var(--border); }

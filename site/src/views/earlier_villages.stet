@@ -1,13 +1,12 @@
 // The list of villages that have been taken out of the hoop.
 import storage
 import widgets/dialog
-import ../art/crosses { joins_of }
-import ../art/paths { Spot }
+import ../art/paths
 import ../cloth
 import ../earlier { Entry }
 import ../needle
 import ../rules/sampler { Sampler }
-import ./embroidery { Embroidery }
+import ./miniature { Miniature }
 import ./strands { Strands }
 
 pub view EarlierVillages(on.close) {
@@ -39,7 +38,7 @@ pub view EarlierVillages(on.close) {
       decline: "Keep it",
       is_destructive: true,
     )
-    if not is_sure { return }
+    if not is_sure or cloth.open_commission() is not none { return }
     earlier.discard(entry.plan)
     @shelf = earlier.load()
   }
@@ -54,6 +53,9 @@ pub view EarlierVillages(on.close) {
         if @shelf.entries.is_empty() { "There are none yet. " }
         "When Fresh cloth, a link or Put back replaces your village, it's kept here."
       </p>
+      if cloth.commission is not none and not @shelf.entries.is_empty() {
+        <p>"To put one back or discard it, leave the commission first."</p>
+      }
       if @shelf.unreadable > 0 {
         <p>"{@shelf.unreadable.with_noun("earlier village")} couldn't be read."</p>
       }
@@ -68,17 +70,11 @@ pub view EarlierVillages(on.close) {
 
 view Row(entry: Entry, on.put_back, on.discard) {
   village = entry.village
+  is_locked = cloth.commission is not none
   threads_id: HtmlName = "threads-{entry.plan.replace(" ", "-")}"
 
   <li>
-    <svg class="sampler" viewBox={paths.view_box} role="img" aria-label="The front">
-      <circle r="530"/>
-      for placed in village.placements key placed.plot.name() {
-        <g transform={Spot.in_plot(placed.plot).translation()}>
-          <Embroidery motif={placed.motif} joins={joins_of(village, placed)}/>
-        </g>
-      }
-    </svg>
+    <Miniature village={village}/>
     <svg
       id={threads_id}
       class="threads"
@@ -91,10 +87,10 @@ view Row(entry: Entry, on.put_back, on.discard) {
     </svg>
     <div class="choices">
       <b>{village.placements.size.with_noun("motif")}</b>
-      <button class="small" aria-describedby={threads_id} on.click={on.put_back()}>
+      <button class="small" disabled={is_locked} aria-describedby={threads_id} on.click={on.put_back()}>
         "Put back"
       </button>
-      <button class="ghost small" aria-describedby={threads_id} on.click={on.discard()}>
+      <button class="ghost small" disabled={is_locked} aria-describedby={threads_id} on.click={on.discard()}>
         "Discard"
       </button>
     </div>

@@ -6,6 +6,7 @@ import ../cloth
 import ../needle
 import ../rules/sampler { Sampler }
 import ../sharing
+import ./commission_list { CommissionList }
 import ./earlier_villages { EarlierVillages }
 import ./help { Help }
 
@@ -23,13 +24,17 @@ action start_afresh() {
 }
 
 pub view Errands() {
+  var shows_commissions = false
   var shows_earlier = false
   var shows_help = false
 
   is_bare = cloth.sampler.placements.is_empty()
 
   <div class="errands">
-    <button class="ghost small" disabled={is_bare} on.click={start_afresh()}>
+    <button id="commissions" class="ghost small" on.click={@shows_commissions = true}>
+      <Icon name={icons.scroll_text}/>"Commissions"
+    </button>
+    <button class="ghost small" disabled={is_bare or cloth.commission is not none} on.click={start_afresh()}>
       <Icon name={icons.circle_dashed}/>"Fresh cloth"
     </button>
     <button class="ghost small" on.click={@shows_earlier = true}>
@@ -42,6 +47,7 @@ pub view Errands() {
       <Icon name={icons.info}/>"Help"
     </button>
   </div>
+  if @shows_commissions { <CommissionList on.close={@shows_commissions = false}/> }
   if @shows_earlier { <EarlierVillages on.close={@shows_earlier = false}/> }
   if @shows_help { <Help on.close={@shows_help = false}/> }
   if sharing.uncopied_link is some(link) { <UncopiedLink link={link}/> }

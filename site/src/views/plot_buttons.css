@@ -15,7 +15,7 @@ button {
   touch-action: manipulation;
 }
 
-button.taken, .unpicking button { cursor: default; }
+button.taken, button[aria-disabled="true"], .unpicking button { cursor: default; }
 .unpicking button.taken { cursor: pointer; border: 1px dashed #a63a2b66; }
 
 @media (hover: hover) {

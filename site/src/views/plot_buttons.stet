@@ -35,7 +35,7 @@ pub view PlotButtons() {
     if Window.find("button:focus", "id").is_empty() { Window.focus("plot-{@tab_stop.name()}") }
   }
 
-  <div class="plots" class.unpicking={needle.tool == :unpick} role="group" aria-label="Plots">
+  <div class="plots" class.unpicking={needle.is_unpicking} role="group" aria-label="Plots">
     for plot in plots.all key plot.name() {
       motif = cloth.sampler.motif_at(plot)
       <button
@@ -45,6 +45,7 @@ pub view PlotButtons() {
         style.grid-column={plot.column + 1}
         style.grid-row={plot.row + 1}
         aria-label="{plot.name()}, {motif?.name else "bare"}"
+        aria-disabled={cloth.commission is not none}
         tabindex={if plot == @tab_stop { 0 } else { -1 }}
         on.click={needle.use_on(plot)}
         on.pointerenter={needle.point_at(plot)}

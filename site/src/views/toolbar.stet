@@ -19,7 +19,7 @@ pub view Toolbar() {
       } else {
         <Labeled does={:light} aria-pressed={hoop.is_lit}><Icon name={icons.sun}/></Labeled>
       }
-      <Labeled does={:unpick} aria-pressed={needle.tool == :unpick}>
+      <Labeled does={:unpick} aria-pressed={needle.is_unpicking}>
         <Icon name={icons.scissors}/>
       </Labeled>
     }

@@ -43,6 +43,11 @@ button[aria-pressed="true"] {
   font-weight: 700;
 }
 
+/* A commission's wish takes the room of the motifs, which can't be stitched there. */
+@media (width >= 68rem) {
+  button:disabled { display: none; }
+}
+
 @media (height < 47rem) {
   .workbox { gap: 0.5rem; }
   .skein { row-gap: 0.25rem; }

@@ -29,7 +29,8 @@ view Skein(dye: Dye) {
     for motif in Motif.all.filter(it => it.dye == dye) {
       <button
         class="plain"
-        aria-pressed={needle.tool == :stitch(motif)}
+        disabled={cloth.commission is not none}
+        aria-pressed={needle.tool == :stitch(motif) and cloth.commission is none}
         on.click={needle.pick_up(:stitch(motif))}
       >
         <Swatch motif={motif}/>

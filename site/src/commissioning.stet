@@ -1,0 +1,39 @@
+// Taking up a commission, and putting it down again.
+import ./cloth
+import ./hoop
+import ./needle
+import ./orders
+import ./replay
+import ./rethreading
+import ./rules/commissions { Commission }
+import ./rules/sampler { Sampler }
+
+// Whether the player's own village was back up when they left it.
+var was_turned = false
+
+pub fn take_up(commission: Commission) {
+  if cloth.commission is none { @was_turned = hoop.is_turned }
+  put_in_hoop(commission, true)
+}
+
+pub fn put_down() { put_in_hoop(none, @was_turned) }
+
+// The player's own village may be just like a commission's, so what's under way is ended outright.
+fn put_in_hoop(commission: Commission?, is_turned: Bool) {
+  replay.stop()
+  rethreading.give_up()
+  needle.forget_news()
+  cloth.switch_to(commission)
+  if hoop.is_turned != is_turned { hoop.turn_over() }
+}
+
+pub fn start_over(commission: Commission) {
+  go_to(commission, commission.start(), "This is the starting order.")
+}
+
+fn go_to(commission: Commission, village: Sampler, news: Str) {
+  rethreading.give_up()
+  orders.look_again()
+  orders.change(commission, village)
+  needle.report(news)
+}

@@ -1,0 +1,94 @@
+// Each commission's latest order, which all tabs share, and the steps that led to it in this tab.
+//
+// Each is saved under a key of its own, so that work on one commission can't erase another's. A
+// slot's key is fixed, so that would take six of them, and a choice among the six at every use.
+import storage
+import extra/undo
+import widgets/toasts
+import ./rules/commissions { Commission }
+import ./rules/plans
+import ./rules/sampler { Sampler }
+
+const key_prefix = "order/"
+
+data Work {
+  village: Sampler,
+  // What was saved when this tab last looked. That's older than `village` if a save has failed.
+  text: Text? = none,
+  is_unreadable: Bool = false,
+  history: undo.History<Sampler> = undo.History<Sampler>.new(),
+}
+
+var works: List<Work> = Commission.all.map(it => Work { village: it.start() })
+var has_failed = false
+
+live other_tabs = storage.watch(key_prefix, on.outside_change: look_again())
+
+// A tab doesn't hear the others while it's asleep.
+task catch_up {
+  loop {
+    look_again()
+    await Window.wait_for(["visibilitychange"])
+  }
+}
+
+pub fn village_of(commission: Commission) -> Sampler { @works[Int(commission)].village }
+
+pub fn can_undo(commission: Commission) -> Bool { @works[Int(commission)].history.can_undo() }
+
+pub fn can_redo(commission: Commission) -> Bool { @works[Int(commission)].history.can_redo() }
+
+// Takes in other tabs' changes. Undo mustn't erase those, so it starts again from each.
+pub fn look_again() {
+  for commission in Commission.all {
+    text = Storage.get(:unsent, key_prefix + commission.name)
+    if text == @works[Int(commission)].text { continue }
+    found = if text is some(plan) { commission.order_in(plan) } else { commission.start() }
+    @works[Int(commission)] = Work {
+      village: found else commission.start(),
+      text,
+      is_unreadable: found is none,
+    }
+
+    if found is none {
+      message =
+        "Your latest order for {commission.label} couldn't be read. Its text has been kept aside."
+      toasts.show(message, kind: :warning, duration: 0s)
+    }
+  }
+}
+
+// Changes the order, as one step that can be undone.
+pub fn change(commission: Commission, next: Sampler) {
+  require commission.is_own_village(next)
+
+  work = village_of(commission)
+  if next == work { return }
+  @works[Int(commission)].history.record(work)
+  save(commission, next)
+}
+
+pub fn step_back(commission: Commission) {
+  var village = village_of(commission)
+  if @works[Int(commission)].history.undo(edit village) { save(commission, village) }
+}
+
+pub fn step_forward(commission: Commission) {
+  var village = village_of(commission)
+  if @works[Int(commission)].history.redo(edit village) { save(commission, village) }
+}
+
+fn save(commission: Commission, village: Sampler) {
+  (key, plan) = (key_prefix + commission.name, plans.write(village))
+  edit work = @works[Int(commission)]
+  work.village = village
+  is_saved = (not work.is_unreadable or Storage.set(:unsent, "{key}.unread", work.text))
+    and Storage.set(:unsent, key, plan)
+  if is_saved {
+    (work.text, work.is_unreadable) = (plan, false)
+  } else if not @has_failed {
+    toasts.show("This browser has no room to save that order.", kind: :error, duration: 0s)
+  }
+
+  @has_failed = not is_saved
+}

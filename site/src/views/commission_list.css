@@ -1,0 +1,22 @@
+header { display: flex; justify-content: space-between; align-items: center; }
+h2 { margin: 0; font-size: 1.45rem; font-style: italic; font-weight: 500; outline: none; }
+p { margin: 0.5rem 0; color: var(--muted-foreground); }
+ol { margin: 0; padding: 0; list-style: none; }
+
+li {
+  position: relative;
+  display: grid;
+  grid-template-columns: 5.5rem minmax(0, 1fr);
+  align-items: center;
+  gap: 0.8rem;
+  margin: 0;
+  padding: 0.4rem;
+  border-top: 1px solid var(--border);
+}
+
+li:hover { background: var(--muted); }
+h3, .parts { margin: 0; }
+h3 button { font: 600 1.1rem var(--font-heading); color: var(--highlight); }
+
+/* The whole row can be pressed. */
+h3 button::after { content: ""; position: absolute; inset: 0; }

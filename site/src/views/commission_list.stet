@@ -1,0 +1,34 @@
+// The commissions to choose from.
+import widgets/dialog
+import ../commissioning
+import ../rules/commissions { Commission }
+import ../words
+import ./miniature { Miniature }
+
+pub view CommissionList(on.close) {
+  fn choose(commission: Commission) {
+    commissioning.take_up(commission)
+    on.close()
+  }
+
+  <dialog.Dialog aria-label="Commissions" on.close={on.close()}>
+    <div class="commissions">
+      <header>
+        <h2 tabindex="-1" autofocus>"Commissions"</h2>
+        <button class="ghost small" on.click={on.close()}>"Back to the hoop"</button>
+      </header>
+      <p>"Each is a set village with a wish, which you meet by changing only its order."</p>
+      <ol>
+        for commission in Commission.all {
+          <li>
+            <Miniature village={commission.start()}/>
+            <div>
+              <h3><button class="plain" on.click={choose(commission)}>{commission.label}</button></h3>
+              <p class="parts">{commission.wish().map(part => words.part(part)).join(" · ")}</p>
+            </div>
+          </li>
+        }
+      </ol>
+    </div>
+  </dialog.Dialog>
+}
