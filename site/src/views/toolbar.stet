@@ -1,6 +1,7 @@
 // The buttons under the hoop.
 import icons { Icon }
 import widgets/menus
+import ../cloth
 import ../commands { Action }
 import ../hoop
 import ../needle
@@ -40,9 +41,11 @@ view Rethread() {
   </menus.Menu>
 }
 
+// A phone may have scrolled, and has just room for both the hoop and a commission's wish.
 fn begin(dye: Dye) {
   rethreading.begin(dye)
   Window.scroll_into_view("stand")
+  if cloth.commission is not none { Window.scroll_into_view("wish") }
 }
 
 pub view Labeled(does: Action, children: view(), ...button) {

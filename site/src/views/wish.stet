@@ -1,6 +1,10 @@
 // The commission that's in the hoop.
+import icons { Icon }
 import ../commissioning
+import ../orders
 import ../rules/commissions { Commission }
+import ../rules/restitching { used_mm }
+import ../words
 
 fn leave() {
   commissioning.put_down()
@@ -8,8 +12,27 @@ fn leave() {
 }
 
 pub view Wish(commission: Commission) {
+  // This is the whole village, even while a replay shows part of it.
+  live village = orders.village_of(commission)
+  live missed = commission.missed_by(@village)
+
   <section id="wish" class="wish" aria-label="Commission">
-    <h2>{commission.label}</h2>
+    <div class="heading">
+      <h2>{commission.label}</h2>
+      <p class="used">"{words.length(used_mm(@village))} of thread"</p>
+    </div>
+    <ul aria-label="Wish" aria-live="polite">
+      for i, part in commission.wish() key i {
+        is_met = not @missed.has(part)
+        <li class.met={is_met} aria-atomic="true">
+          <Icon name={if is_met { icons.circle_check } else { icons.circle_dashed }}/>
+          <span>{words.part(part)}</span>
+          <b>
+            if is_met { "Met" } else { "Not met" }
+          </b>
+        </li>
+      }
+    </ul>
     <div class="choices">
       <button class="small" on.click={commissioning.start_over(commission)}>"Start over"</button>
       <button class="small" on.click={leave()}>"Back to my village"</button>

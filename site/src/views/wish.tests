@@ -1,0 +1,62 @@
+import test_tabs { BrowserTab, css, role, wait }
+import ../visits { knot, open_commission, open_village, rethread, route_in }
+
+with test_tabs
+
+fn wish_in(tab: BrowserTab) -> List<Text> { tab.texts(css(".wish :is(.used, li)")) }
+
+test "each part of the wish says whether it's met now, beside all the thread that's used" {
+  set_time_limit(120s)
+  tab = open_village("")
+  open_commission(tab, "No Vacancies")
+  rethread(tab, :brown, "F2 B4 D4 C4 F5")
+  rethread(tab, :gold, "C6 D6 E2 G4")
+  expect wish_in(tab)[1..]
+    == ["Every moth has a home Met", "No vacant space Met", "No dark space Not met"]
+  rethread(tab, :brown, "B4 C4 D4 F5 F2")
+  rethread(tab, :gold, "G4 C6 D6 E2")
+  expect wish_in(tab)[1..]
+    == ["Every moth has a home Met", "No vacant space Not met", "No dark space Met"]
+  open_commission(tab, "Quiet Lane")
+  expect wish_in(tab)[0] == "91.7 cm of thread"
+  rethread(tab, :green, "B2 F2 B6 F6")
+  rethread(tab, :brown, "D2 F4 D4 D6")
+  expect wish_in(tab) == ["95.1 cm of thread", "Every moth has a home Met", "No tangle Not met"]
+}
+
+test "a stage of a replay never meets a wish" {
+  set_time_limit(120s)
+  tab = open_village("")
+  open_commission(tab, "The Lodger")
+  tab.click("Replay")
+  for stage in 0..=5 {
+    wait(if stage == 0 { 200ms } else { 450ms })
+    expect tab.count(css(".knot")) == stage
+    expect wish_in(tab) == ["46 cm of thread", "Every moth has a home Not met"]
+  }
+}
+
+test "on a phone, a finger can rethread with the wish and the whole hoop in view" {
+  set_time_limit(120s)
+  tab = test_tabs.open_blank_tab()
+  tab.add_touch_screen()
+  tab.resize(360, 740)
+  tab.visit("/")
+  for step in ["Commissions", "No Vacancies"] { tab.tap(step) }
+
+  wait(1s)
+  tab.scroll_by(css("html"), 0.0, each(0.0, 450.0))
+  for step in ["Rethread", role(:menuitem, "Walnut brown"), knot("C4"), "Take back"] {
+    tab.tap(step)
+  }
+
+  for plot in "B4 C4 D4 F5 F2".words() {
+    for box in tab.bounding_boxes(css(".wish, .stand, .remark, .toolbar")) {
+      expect box.y >= 0.0 and box.y + box.height <= 740.0
+    }
+
+    tab.tap(knot(plot))
+  }
+
+  expect route_in(tab, :brown) == "B4 C4 D4 F5 F2" and not tab.overflows_horizontally(css("html"))
+}
