@@ -18,6 +18,7 @@ test "the six commissions are listed, each with its front and its wish" {
     "An Emperor · A Pygmy",
     "A Garden Tiger · A Lace Border",
   ]
+  expect tab.texts(css(".standing")) == List.filled(6, Text("Not met yet"))
   for row, motifs in [5, 9, 12, 11, 11, 18] {
     expect tab.count(css(".commissions li:nth-child({row + 1}) .embroidery")) == motifs
   }
@@ -43,6 +44,11 @@ test "a commission is shared as an ordinary village, and mine comes back with it
   expect plan_in(tab) == "pond D4"
   friend = open_tab("/?{query}", browser: "friend")
   expect plan_in(friend) == "cottage F3 F5 C3 D3 C5" and friend.count(css(".wish")) == 0
+  friend.click("Turn it over")
+  wait(1s)
+  rethread(friend, :red, "C3 F3 F5 C5 D3")
+  friend.click("Commissions")
+  expect friend.texts(css(".standing"))[0] == "Not met yet"
 }
 
 test "in a commission, no click or key stitches, unpicks or touches an earlier village" {

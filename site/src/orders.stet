@@ -5,6 +5,7 @@
 import storage
 import extra/undo
 import widgets/toasts
+import ./bests
 import ./rules/commissions { Commission }
 import ./rules/plans
 import ./rules/sampler { Sampler }
@@ -79,6 +80,9 @@ pub fn step_forward(commission: Commission) {
 }
 
 fn save(commission: Commission, village: Sampler) {
+  // An order counts however it was reached.
+  bests.offer(commission, village)
+
   (key, plan) = (key_prefix + commission.name, plans.write(village))
   edit work = @works[Int(commission)]
   work.village = village

@@ -1,5 +1,5 @@
 // How the page puts measurements and refusals into words.
-import ./rules/commissions { Part }
+import ./rules/commissions { Part, Solution }
 import ./rules/moths { motifs_per_moth }
 import ./rules/motifs { Dye }
 import ./rules/plots { Plot }
@@ -72,6 +72,12 @@ pub fn part(wanted: Part) -> Text {
     :no_tangle => "No tangle"
     :resident(kind) => "{if kind.label[0] is 'A' | 'E' | 'I' | 'O' | 'U' { "An" } else { "A" }} {kind.label}"
   }
+}
+
+pub fn achievement(best: Solution, is_first: Bool) -> Text {
+  feat = if is_first { "You've met the wish" } else { "You've beaten your best" }
+  news = "{feat} for {best.commission.label}, with {length(best.used_mm())} of thread."
+  if best.earns_rosette() { "{news} That's the least possible, and earns a rosette." } else { news }
 }
 
 // How far a rethreading has got.

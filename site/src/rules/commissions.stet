@@ -1,6 +1,7 @@
 // The set villages, each with a wish that's met by changing only its order.
 import ./moths { Underside }
 import ./plans
+import ./points { Point }
 import ./restitching { are_same_motifs }
 import ./roads
 import ./sampler { Sampler }
@@ -63,8 +64,24 @@ pub fn Commission.wish(self) -> List<Part> {
   }
 }
 
+// What each part asks for, in the terms that the claims on `Underside.of` and `tangles` use.
+spec fn is_granted(part: Part, village: Sampler) -> Bool {
+  underside = Underside.of(village)
+  match part {
+    :all_housed => underside.settled.homes.size == village.placements.size / 3
+    :no_vacant_space => underside.settled.vacant.size == 0
+    :no_dark_space => underside.cluttered.size == 0
+    :no_tangle => every point: Point { not roads.is_tangle(point, village.strands()) }
+    :resident(kind) => any home in underside.settled.homes { Species.living_in(home) == kind }
+  }
+}
+
 // The parts of the wish that this village doesn't meet.
 pub fn Commission.missed_by(self, village: Sampler) -> List<Part> {
+  claim every part: Part {
+    result.has(part) == (@wish().has(part) and not is_granted(part, village))
+  }
+
   underside = Underside.of(village)
   @wish().filter(part => not holds(part, village, underside))
 }
@@ -77,4 +94,42 @@ fn holds(part: Part, village: Sampler, underside: Underside) -> Bool {
     :no_tangle => roads.tangles(village.strands()).is_empty()
     :resident(kind) => underside.settled.homes.any(home => Species.living_in(home) == kind)
   }
+}
+
+// An order that meets a commission's wish. Only this file can make one, so none can be false.
+pub type Solution { pub readonly commission: Commission, pub readonly village: Sampler }
+  claim is_permutation(@village.placements, @commission.start().placements)
+  claim @commission.wish().all(part => is_granted(part, @village))
+
+// Returns none if it's another village, or misses any part of the wish.
+pub fn Solution.of(commission: Commission, village: Sampler) -> Solution? {
+  claim (result is not none)
+    == (is_permutation(village.placements, commission.start().placements)
+      and commission.wish().all(part => is_granted(part, village)))
+  claim if result is some(found) { found.commission == commission and found.village == village }
+
+  is_met = commission.is_own_village(village) and commission.missed_by(village).is_empty()
+  if is_met { Solution { commission, village } } else { none }
+}
+
+pub fn Commission.solution_in(self, plan: Str) -> Solution? {
+  Solution.of(self, try plans.follow(plan))
+}
+
+pub fn Solution.used_mm(self) -> Int { restitching.used_mm(@village) }
+
+pub fn Solution.earns_rosette(self) -> Bool { @used_mm() <= @commission.least_mm }
+
+// On a tie, the earlier stays.
+pub fn Solution.beats(self, earlier: Solution?) -> Bool {
+  if earlier is some(held) { @used_mm() < held.used_mm() } else { true }
+}
+
+pub fn best_of(solutions: [Solution]) -> Solution? {
+  claim (result is none) == solutions.is_empty()
+  claim if result is some(best) {
+    solutions.has(best) and solutions.all(other => best.used_mm() <= other.used_mm())
+  }
+
+  solutions.min_by(it => it.used_mm())
 }

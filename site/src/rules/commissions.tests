@@ -1,4 +1,4 @@
-import ./helpers { rerouted }
+import ./helpers { rerouted, stitched }
 import ./motifs { Dye }
 import ./restitching { tidied, used_mm }
 import ./threads { Placement, needed_mm }
@@ -42,6 +42,13 @@ test "each part can be missed by itself, and a vacant nook has no Pygmy" {
   expect missed(:quiet_lane, "B2 F2 B6 F6 D2 F4 D4 D6") == [:no_tangle]
   expect missed(:no_vacancies, "F2 B4 D4 C4 F5 C6 D6 E2 G4") == [:no_dark_space]
   expect missed(:no_vacancies, "B4 C4 D4 F5 F2 G4 C6 D6 E2") == [:no_vacant_space]
+}
+
+test "a village that has what a wish asks for is no solution, unless it's the commission's own" {
+  for plan in ["", "cottage C3 E5 C5 E3", "cottage F3 F5 C3 D3 chapel C5", "pond F3 F5 C3 D3 C5"] {
+    expect Commission.lodger.missed_by(stitched(plan)) == []
+    expect Commission.lodger.solution_in(plan) is none
+  }
 }
 
 fn orders_of(stops: [Placement]) -> List<List<Placement>> {

@@ -14,7 +14,7 @@ spec fn cross_at(point: Point, a: Strand, b: Strand) -> Bool {
   points.is_crossing(point, a.from, a.to, b.from, b.to)
 }
 
-spec fn is_tangle(point: Point, strands: [Strand]) -> Bool {
+pub spec fn is_tangle(point: Point, strands: [Strand]) -> Bool {
   any later in 0..strands.size {
     any earlier in 0..later { cross_at(point, strands[later], strands[earlier]) }
   }

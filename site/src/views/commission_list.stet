@@ -1,11 +1,15 @@
 // The commissions to choose from.
 import widgets/dialog
+import ../bests
 import ../commissioning
 import ../rules/commissions { Commission }
 import ../words
 import ./miniature { Miniature }
+import ./standing { Standing }
 
 pub view CommissionList(on.close) {
+  task catch_up { bests.look_again() }
+
   fn choose(commission: Commission) {
     commissioning.take_up(commission)
     on.close()
@@ -25,6 +29,7 @@ pub view CommissionList(on.close) {
             <div>
               <h3><button class="plain" on.click={choose(commission)}>{commission.label}</button></h3>
               <p class="parts">{commission.wish().map(part => words.part(part)).join(" · ")}</p>
+              <Standing commission={commission}/>
             </div>
           </li>
         }

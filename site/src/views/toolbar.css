@@ -21,5 +21,7 @@ i { width: 0.8rem; height: 0.8rem; border-radius: 50%; background: var(--middlin
 }
 
 @media (width < 30rem) {
+  /* This leaves room for a toast below it. */
+  .toolbar { scroll-margin-bottom: 6rem; }
   .toolbar button:not(.icon) :global(svg) { display: none; }
 }

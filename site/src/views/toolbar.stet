@@ -9,7 +9,7 @@ import ../rethreading
 import ../rules/motifs { Dye }
 
 pub view Toolbar() {
-  <div class="toolbar">
+  <div id="toolbar" class="toolbar">
     <Labeled does={:turn_over} class="primary"><Icon name={icons.rotate_3d}/></Labeled>
     if rethreading.draft is not none {
       <Labeled does={:take_back}><Icon name={icons.delete}/></Labeled>
@@ -41,9 +41,10 @@ view Rethread() {
   </menus.Menu>
 }
 
-// A phone may have scrolled, and has just room for both the hoop and a commission's wish.
+// A phone has just room for all of these. In a window that hasn't, the later ones win.
 fn begin(dye: Dye) {
   rethreading.begin(dye)
+  Window.scroll_into_view("toolbar")
   Window.scroll_into_view("stand")
   if cloth.commission is not none { Window.scroll_into_view("wish") }
 }

@@ -1,10 +1,12 @@
 // The commission that's in the hoop.
 import icons { Icon }
+import ../bests
 import ../commissioning
 import ../orders
 import ../rules/commissions { Commission }
 import ../rules/restitching { used_mm }
 import ../words
+import ./standing { Standing }
 
 fn leave() {
   commissioning.put_down()
@@ -33,7 +35,15 @@ pub view Wish(commission: Commission) {
         </li>
       }
     </ul>
+    <Standing commission={commission}/>
     <div class="choices">
+      <button
+        class="small"
+        disabled={bests.best(commission) is none}
+        on.click={commissioning.show_best(commission)}
+      >
+        "Show my best"
+      </button>
       <button class="small" on.click={commissioning.start_over(commission)}>"Start over"</button>
       <button class="small" on.click={leave()}>"Back to my village"</button>
     </div>

@@ -34,6 +34,8 @@ test "a stage of a replay never meets a wish" {
     expect tab.count(css(".knot")) == stage
     expect wish_in(tab) == ["46 cm of thread", "Every moth has a home Not met"]
   }
+
+  expect tab.texts(css(".standing")) == ["Not met yet"] and tab.count(css(".toast")) == 0
 }
 
 test "on a phone, a finger can rethread with the wish and the whole hoop in view" {
