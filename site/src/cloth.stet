@@ -42,8 +42,18 @@ live saved = storage.slot(
 live own = plans.follow(@saved.value) else panic("a plan is checked when it's loaded")
 
 pub live sampler = if @commission is some(open) { orders.village_of(open) } else { @own }
-pub live can_undo = if @commission is some(open) { orders.can_undo(open) } else { @history.can_undo() }
-pub live can_redo = if @commission is some(open) { orders.can_redo(open) } else { @history.can_redo() }
+
+pub live can_undo = if @commission is some(open) {
+  orders.can_undo(open)
+} else {
+  @history.can_undo()
+}
+
+pub live can_redo = if @commission is some(open) {
+  orders.can_redo(open)
+} else {
+  @history.can_redo()
+}
 
 // The older save only matters until there's a newer one.
 live is_unreadable = @saved.is_unreadable or @saved.found is none and @saved_before.is_unreadable

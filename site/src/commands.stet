@@ -22,7 +22,8 @@ pub const all: List<Command<Action>> = [
   })
 
 // Backspace and Escape are the browser's, unless a color is being rethreaded.
-pub live in_use = all.filter(it => rethreading.draft is not none or it.id is not :take_back | :cancel)
+pub live in_use =
+  all.filter(it => rethreading.draft is not none or it.id is not :take_back | :cancel)
 
 pub fn describe(chosen: Action) -> Command<Action> {
   all.first_where(it => it.id == chosen) else panic("every action is listed")

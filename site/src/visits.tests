@@ -73,9 +73,13 @@ pub fn open_commission(tab: BrowserTab, name: Str) {
 
 // A color's knots on the back, in the order that its thread is drawn through them.
 pub fn route_in(tab: BrowserTab, dye: Dye) -> Text {
-  points = tab.attribute(css(".back .thread.dye-{dye.name}"), "points") else panic("it has no points")
-  points.words().list().map(point => {
-    plot = plots.all.first_where(it => "{it.column * 110 - 385},{it.row * 110 - 385}" == point)
-    (plot else panic("that isn't a plot")).name()
-  }).join(" ")
+  points =
+    tab.attribute(css(".back .thread.dye-{dye.name}"), "points") else panic("it has no points")
+  points.words()
+    .list()
+    .map(point => {
+      plot = plots.all.first_where(it => "{it.column * 110 - 385},{it.row * 110 - 385}" == point)
+      (plot else panic("that isn't a plot")).name()
+    })
+    .join(" ")
 }

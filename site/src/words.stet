@@ -70,7 +70,8 @@ pub fn part(wanted: Part) -> Text {
     :no_vacant_space => "No vacant space"
     :no_dark_space => "No dark space"
     :no_tangle => "No tangle"
-    :resident(kind) => "{if kind.label[0] is 'A' | 'E' | 'I' | 'O' | 'U' { "An" } else { "A" }} {kind.label}"
+    :resident(kind) =>
+      "{if kind.label[0] is 'A' | 'E' | 'I' | 'O' | 'U' { "An" } else { "A" }} {kind.label}"
   }
 }
 

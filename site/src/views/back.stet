@@ -41,7 +41,12 @@ pub view Back(sampler: Sampler) {
 // The knots that keep moths out. They go over the moths, and are named, since the back has no
 // legend.
 view Intruders() {
-  <svg class="overlay" class.faded={rethreading.draft is not none} viewBox={paths.view_box} aria-hidden="true">
+  <svg
+    class="overlay"
+    class.faded={rethreading.draft is not none}
+    viewBox={paths.view_box}
+    aria-hidden="true"
+  >
     for plot in settlement.intruders key plot.name() {
       <g class="intruder" transform={Spot.in_plot(plot).translation()}>
         <circle class="halo" r="25"/>

@@ -27,7 +27,9 @@ pub view CommissionList(on.close) {
           <li>
             <Miniature village={commission.start()}/>
             <div>
-              <h3><button class="plain" on.click={choose(commission)}>{commission.label}</button></h3>
+              <h3>
+                <button class="plain" on.click={choose(commission)}>{commission.label}</button>
+              </h3>
               <p class="parts">{commission.wish().map(part => words.part(part)).join(" · ")}</p>
               <Standing commission={commission}/>
             </div>

@@ -87,10 +87,20 @@ view Row(entry: Entry, on.put_back, on.discard) {
     </svg>
     <div class="choices">
       <b>{village.placements.size.with_noun("motif")}</b>
-      <button class="small" disabled={is_locked} aria-describedby={threads_id} on.click={on.put_back()}>
+      <button
+        class="small"
+        disabled={is_locked}
+        aria-describedby={threads_id}
+        on.click={on.put_back()}
+      >
         "Put back"
       </button>
-      <button class="ghost small" disabled={is_locked} aria-describedby={threads_id} on.click={on.discard()}>
+      <button
+        class="ghost small"
+        disabled={is_locked}
+        aria-describedby={threads_id}
+        on.click={on.discard()}
+      >
         "Discard"
       </button>
     </div>

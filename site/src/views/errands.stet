@@ -34,7 +34,11 @@ pub view Errands() {
     <button id="commissions" class="ghost small" on.click={@shows_commissions = true}>
       <Icon name={icons.scroll_text}/>"Commissions"
     </button>
-    <button class="ghost small" disabled={is_bare or cloth.commission is not none} on.click={start_afresh()}>
+    <button
+      class="ghost small"
+      disabled={is_bare or cloth.commission is not none}
+      on.click={start_afresh()}
+    >
       <Icon name={icons.circle_dashed}/>"Fresh cloth"
     </button>
     <button class="ghost small" on.click={@shows_earlier = true}>

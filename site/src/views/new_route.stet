@@ -36,7 +36,9 @@ pub view NewRoute(draft: Draft) {
         transform={Spot.in_plot(knot.plot).translation()}
       >
         <circle r="36"/>
-        <text>if turn is some(at) { {at + 1} } else { {knot.plot.name()} }</text>
+        <text>
+          if turn is some(at) { {at + 1} } else { {knot.plot.name()} }
+        </text>
       </g>
     }
   </svg>

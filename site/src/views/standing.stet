@@ -7,7 +7,9 @@ import ../words
 pub view Standing(commission: Commission) {
   <p class="standing">
     if bests.best(commission) is some(best) {
-      <span>"Best {words.length(best.used_mm())}, least possible {words.length(commission.least_mm)}"</span>
+      <span>
+        "Best {words.length(best.used_mm())}, least possible {words.length(commission.least_mm)}"
+      </span>
       if best.earns_rosette() { <b class="rosette"><Icon name={icons.award}/>"Rosette"</b> }
     } else if bests.is_unreadable(commission) {
       "Your best couldn't be read"

@@ -14,7 +14,12 @@ pub view Strands(sampler: Sampler, standing_out: Dye? = none) {
 
   for dye in Dye.all {
     <polyline class="shadow" class.faded={faded.has(dye)} points={route(sampler, dye)}/>
-    <polyline class="thread dye-{dye.name}" class.bold={standing_out == dye} class.faded={faded.has(dye)} points={route(sampler, dye)}/>
+    <polyline
+      class="thread dye-{dye.name}"
+      class.bold={standing_out == dye}
+      class.faded={faded.has(dye)}
+      points={route(sampler, dye)}
+    />
   }
 
   // The twists go over every thread, so that both colors show where one lies along another.

@@ -30,7 +30,11 @@ pub view Toolbar() {
 }
 
 view Rethread() {
-  <menus.Menu id="rethread" class="rethread" disabled={not Dye.all.any(dye => rethreading.is_possible(dye))}>
+  <menus.Menu
+    id="rethread"
+    class="rethread"
+    disabled={not Dye.all.any(dye => rethreading.is_possible(dye))}
+  >
     view label() { <Icon name={icons.route}/>"Rethread" }
     for dye in Dye.all {
       <menus.MenuItem disabled={not rethreading.is_possible(dye)} on.click={begin(dye)}>
