@@ -34,9 +34,9 @@ claim before earlier.keep(village) { cloth.is_own_work(village) }
 claim before earlier.discard(_) { dialog.confirm returned true }
 
 // Nothing that's done in a commission changes the player's own village, or the earlier ones.
-claim before cloth.save_own(_) { last cloth.open_commission() returned none }
-claim before earlier.keep(_) { last cloth.open_commission() returned none }
-claim before earlier.discard(_) { last cloth.open_commission() returned none }
+claim before cloth.save_own(_) { cloth.open_commission() returned none }
+claim before earlier.keep(_) { cloth.open_commission() returned none }
+claim before earlier.discard(_) { cloth.open_commission() returned none }
 
 view Page() {
   var listener = shortcuts.Listener()

@@ -1,5 +1,6 @@
 // The set villages, each with a wish that's met by changing only its order.
 import ./moths { Underside }
+import ./motifs { Dye }
 import ./plans
 import ./points { Point }
 import ./restitching { are_same_motifs }
@@ -42,6 +43,8 @@ const starts: List<Sampler> = Commission.all.map(commission => {
 pub fn Commission.start(self) -> Sampler { starts[Int(self)] }
 
 pub fn Commission.is_own_village(self, village: Sampler) -> Bool {
+  claim result == is_permutation(village.placements, @start().placements)
+
   are_same_motifs(village.placements, @start().placements)
 }
 
@@ -82,23 +85,29 @@ pub fn Commission.missed_by(self, village: Sampler) -> List<Part> {
     result.has(part) == (@wish().has(part) and not is_granted(part, village))
   }
 
-  underside = Underside.of(village)
-  @wish().filter(part => not holds(part, village, underside))
+  @wish().filter(part => not holds(part, village))
 }
 
-fn holds(part: Part, village: Sampler, underside: Underside) -> Bool {
+fn holds(part: Part, village: Sampler) -> Bool {
+  claim result == is_granted(part, village)
+
+  underside = Underside.of(village)
   match part {
     :all_housed => underside.settled.waiting == 0
     :no_vacant_space => underside.settled.vacant.is_empty()
     :no_dark_space => underside.cluttered.is_empty()
-    :no_tangle => roads.tangles(village.strands()).is_empty()
+    :no_tangle => {
+      tangles = roads.tangles(village.strands())
+      prove tangles.is_empty() or roads.is_tangle(tangles[0], village.strands())
+      tangles.is_empty()
+    }
     :resident(kind) => underside.settled.homes.any(home => Species.living_in(home) == kind)
   }
 }
 
 // An order that meets a commission's wish. Only this file can make one, so none can be false.
 pub type Solution { pub readonly commission: Commission, pub readonly village: Sampler }
-  claim is_permutation(@village.placements, @commission.start().placements)
+  claim @commission.is_own_village(@village)
   claim @commission.wish().all(part => is_granted(part, @village))
 
 // Returns none if it's another village, or misses any part of the wish.
@@ -116,12 +125,18 @@ pub fn Commission.solution_in(self, plan: Str) -> Solution? {
   Solution.of(self, try plans.follow(plan))
 }
 
-pub fn Solution.used_mm(self) -> Int { restitching.used_mm(@village) }
+pub fn Solution.used_mm(self) -> Int {
+  claim result == Dye.all.sum(dye => @village.thread(dye).used_mm)
+
+  restitching.used_mm(@village)
+}
 
 pub fn Solution.earns_rosette(self) -> Bool { @used_mm() <= @commission.least_mm }
 
 // On a tie, the earlier stays.
 pub fn Solution.beats(self, earlier: Solution?) -> Bool {
+  claim result == (earlier is not some(held) or @used_mm() < held.used_mm())
+
   if earlier is some(held) { @used_mm() < held.used_mm() } else { true }
 }
 

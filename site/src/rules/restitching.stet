@@ -3,7 +3,7 @@
 import random
 import ./motifs { Dye }
 import ./plots { Plot }
-import ./sampler { Sampler, beginning_fits, fit_skein, remainder_fits }
+import ./sampler { Sampler, beginning_fits, fit_skein, have_own_plots, remainder_fits }
 import ./threads { Placement }
 
 const swaps_per_motif = 4
@@ -84,7 +84,26 @@ pub fn rethreaded(sampler: Sampler, dye: Dye, route: [Placement]) -> Sampler {
   }
 
   var order = List<Placement>(), taken = 0
-  for placed in sampler.placements {
+  for turn, placed in sampler.placements {
+    invariant order.size == turn
+    invariant taken == sampler.placements[..turn].filter(it => it.motif.dye == dye).size
+    invariant order.filter(it => it.motif.dye == dye) == route[..taken]
+    invariant order.filter(it => it.motif.dye != dye)
+      == sampler.placements[..turn].filter(it => it.motif.dye != dye)
+    invariant every i in 0..turn {
+      if sampler.placements[i].motif.dye == dye {
+        order[i].motif.dye == dye
+      } else {
+        order[i] == sampler.placements[i]
+      }
+    }
+
+    invariant every other: Dye {
+      other == dye
+        or order.filter(it => it.motif.dye == other)
+          == sampler.placements[..turn].filter(it => it.motif.dye == other)
+    }
+
     if placed.motif.dye == dye {
       order.push(route[taken])
       taken += 1
@@ -93,6 +112,19 @@ pub fn rethreaded(sampler: Sampler, dye: Dye, route: [Placement]) -> Sampler {
     }
   }
 
+  proof permutation_partition(order, it => it.motif.dye == dye, it => it.motif.dye != dye)
+  proof permutation_partition(
+    sampler.placements,
+    it => it.motif.dye == dye,
+    it => it.motif.dye != dye,
+  )
+  prove is_permutation(order, sampler.placements)
+  prove have_own_plots(order)
+  prove every other: Dye { other == dye or fit_skein(order, other) } by {
+    prove sampler.thread(other).used_mm <= threads.skein_mm
+  }
+
+  prove order.filter(it => it.motif.dye == dye) == route
   Sampler.of(order)
 }
 
