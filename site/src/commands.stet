@@ -8,7 +8,8 @@ import ./rules/motifs { Motif }
 
 pub type Action = turn_over | light | unpick | undo | redo | take_back | cancel | choose(Motif)
 
-pub const all: List<Command<Action>> = [
+// As a constant, this would need a proof that each shortcut is well formed. Here that's checked.
+pub live all: List<Command<Action>> = [
   Command { id: Action.turn_over, label: "Turn it over", keys: "t" },
   Command { id: Action.light, label: "Hold to the light", keys: "l" },
   Command { id: Action.unpick, label: "Unpick", keys: "u" },
@@ -23,10 +24,10 @@ pub const all: List<Command<Action>> = [
 
 // Backspace and Escape are the browser's, unless a color is being rethreaded.
 pub live in_use =
-  all.filter(it => rethreading.draft is not none or it.id is not :take_back | :cancel)
+  @all.filter(it => rethreading.draft is not none or it.id is not :take_back | :cancel)
 
 pub fn describe(chosen: Action) -> Command<Action> {
-  all.first_where(it => it.id == chosen) else panic("every action is listed")
+  @all.first_where(it => it.id == chosen) else panic("every action is listed")
 }
 
 pub fn is_possible(chosen: Action) -> Bool {
