@@ -37,6 +37,8 @@ test "the help gives the rules, and holds the keys while it's open" {
   tab.click("Help")
   expect tab.is_visible("A skein is 120 cm long.")
   expect tab.has_text(role(:dialog), "a loose end or a loop that hangs in from its wall")
+  expect tab.is_visible("Rethread gives one color a new route.")
+  expect tab.is_visible("A commission is a set village with a wish.")
   tab.press("t")
   tab.click("Back to the hoop")
   expect tab.count(css(".turned")) == 0

@@ -11,12 +11,12 @@ test "the six commissions are listed, each with its front and its wish" {
   expect tab.texts(css(".commissions h3"))
     == ["The Lodger", "Two Lamps", "No Vacancies", "Quiet Lane", "Great and Small", "Market Day"]
   expect tab.texts(css(".commissions .parts")) == [
-    "Every moth has a home",
-    "A Cinnabar · A China-mark",
-    "Every moth has a home · No vacant space · No dark space",
-    "Every moth has a home · No tangle",
-    "An Emperor · A Pygmy",
-    "A Garden Tiger · A Lace Border",
+    "Every moth has a home.",
+    "A Cinnabar. A China-mark.",
+    "Every moth has a home. No vacant space. No dark space.",
+    "Every moth has a home. No tangle.",
+    "An Emperor. A Pygmy.",
+    "A Garden Tiger. A Lace Border.",
   ]
   expect tab.texts(css(".standing")) == List.filled(6, Text("Not met yet"))
   for row, motifs in [5, 9, 12, 11, 11, 18] {
@@ -119,4 +119,15 @@ test "a commission's moths count in the moth book" {
   wait(2s)
   tab.click("Back to my village")
   expect tab.texts(css(".seen b")) == ["Cinnabar"]
+}
+
+test "a commission can be chosen and left by keyboard" {
+  set_time_limit(120s)
+  tab = open_village("pond D4")
+  tab.press_in("Commissions", "enter")
+  for key in ["tab", "tab", "tab", "enter"] { tab.press(key) }
+
+  expect tab.texts(css(".wish h2")) == ["Two Lamps"] and tab.is_focused("Commissions")
+  tab.press_in("Back to my village", "enter")
+  expect tab.count(css(".wish")) == 0 and tab.is_focused("Commissions")
 }

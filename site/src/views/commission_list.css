@@ -16,6 +16,7 @@ li {
 
 li:hover { background: var(--muted); }
 h3, .parts { margin: 0; }
+.parts span { display: inline-block; }
 h3 button { font: 600 1.1rem var(--font-heading); color: var(--highlight); }
 
 /* The whole row can be pressed. */

@@ -30,7 +30,9 @@ pub view CommissionList(on.close) {
               <h3>
                 <button class="plain" on.click={choose(commission)}>{commission.label}</button>
               </h3>
-              <p class="parts">{commission.wish().map(part => words.part(part)).join(" · ")}</p>
+              <p class="parts">
+                for i, part in commission.wish() key i { <span>"{words.part(part)}."</span>" " }
+              </p>
               <Standing commission={commission}/>
             </div>
           </li>

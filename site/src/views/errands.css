@@ -3,6 +3,8 @@
 
 @media (width < 30rem) {
   .errands > button :global(svg) { display: none; }
+  .errands { justify-content: space-between; }
+  .errands > button { padding-inline: 0.25rem; font-size: 0.78rem; }
 }
 
 .uncopied { display: grid; gap: 0.75rem; }

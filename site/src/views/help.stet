@@ -35,6 +35,12 @@ pub view Help(on.close) {
         "On the back, choose a color and then its knots, one after another. Nothing changes until "
         "the last knot, so you can take one back, or cancel."
       </p>
+      <p>
+        <b>"A commission is a set village with a wish. "</b>
+        "Change only its order, until every part of the wish is met at once. Your best is the order "
+        "that did so with the least thread, and the least possible earns a rosette. Your own village "
+        "waits until you go back to it."
+      </p>
       <h3>"Keys"</h3>
       <p>
         "The digits choose a motif. On the cloth, the arrows move and Enter stitches. While you "
