@@ -1,3 +1,4 @@
+import random
 import test_tabs { BrowserTab, css, open_tab, wait }
 import ./visits { open_commission, open_village, rethread, route_in }
 
@@ -171,4 +172,45 @@ test "a best that there's no room for erases nothing, and is saved once there's 
   tab.click("Start over")
   tab.reload()
   expect standings(tab)[0] == rosette
+}
+
+// The ticket's routes for The Lodger, each with its length if it meets the wish.
+const routes: List<(Text, Int?)> = [
+  ("C3 D3 F3 F5 C5", none),
+  ("C3 F3 D3 C5 F5", none),
+  ("C3 F3 F5 C5 D3", 505),
+  ("F3 C5 C3 D3 F5", 490),
+  ("C3 D3 F5 F3 C5", 490),
+]
+
+test "whatever two tabs do in turn, the best is the first of the shortest, and my village stays" {
+  set_time_limit(5m)
+  tabs = [open_lodger(), open_tab("/")]
+  tabs[0].store(:unsent, "earlier/tree C3", "1")
+  open_commission(tabs[1], "The Lodger")
+  var dice = random.new(u64(each(0..2))), seen = List<Text>()
+  for _ in 0..24 {
+    tab = tabs[dice.below(2)]
+    match dice.below(7) {
+      0 => tab.click("Start over")
+      1 => tab.press(["ctrl+z", "ctrl+shift+z"][dice.below(2)])
+      2 => {
+        tab.reload()
+        open_commission(tab, "The Lodger")
+      }
+      else => rethread(tab, :red, routes[dice.below(routes.size)].0)
+    }
+
+    seen.push(route_in(tab, :red))
+    met = seen.filter_map(route => (route, try routes.first_where(it => it.0 == route)?.1))
+    expected = met.sorted_by(it => it.1).first()
+    saved = tab.stored_keys(:unsent).filter(it => it.starts_with("best/"))
+    expect saved.filter_map(key => tab.stored(:unsent, key))
+      == if expected is some((route, _)) { ["cottage {route}"] } else { [] }
+    expect route_in(tabs[0], :red) == route_in(tabs[1], :red)
+      and standing(tabs[0]) == standing(tabs[1])
+    expect visits.plan_in(tab) == "pond D4"
+  }
+
+  expect standing(tabs[0]).starts_with("Best 49 cm") and visits.earlier_in(tabs[0]) == ["tree C3"]
 }

@@ -145,6 +145,21 @@ def main():
         with tab_until_killed(chromium, profile, address) as tab:
             tab.press("Earlier villages")
             tab.expect(".earlier .embroidery", 27, "The crash changed what was discarded")
+            tab.press("Back to the hoop", "Commissions", "The Lodger")
+            for route in ["C3 F3 F5 C5 D3", "F3 F5 C3 D3 C5", "C3 F3 D3 C5 F5"]:
+                tab.press("Rethread", "Madder red")
+                for chosen, plot in enumerate(route.split()):
+                    tab.expect(".stop:not(.chosen)", 5 - chosen, "A knot wasn't chosen")
+                    tab.click(f"#knot-{plot}")
+            tab.expect(".rosette", 1, "The rosette wasn't earned")
+            time.sleep(SECONDS_BEFORE_THE_KILL)
+
+        with tab_until_killed(chromium, profile, address) as tab:
+            tab.press("Commissions")
+            tab.expect(".rosette", 1, "The crash took a best")
+            tab.press("The Lodger")
+            last_route = "-165,-165 165,-165 -55,-165 -165,55 165,55"
+            tab.expect(f".back .thread[points='{last_route}']", 1, "The crash took an order")
 
 
 main()
