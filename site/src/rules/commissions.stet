@@ -35,12 +35,10 @@ const market_day_plan = """
   beehive E8 lane D3 D4 windmill G2 lane B5
   """
 
-const starts: List<Sampler> = Commission.all.map(commission => {
-  plans.follow(starting_plan(commission)) else panic("a commission keeps the rules")
-})
-
 // The village in its starting order.
-pub fn Commission.start(self) -> Sampler { starts[Int(self)] }
+pub fn Commission.start(self) -> Sampler {
+  plans.follow(starting_plan(self)) else panic("a commission keeps the rules")
+}
 
 pub fn Commission.is_own_village(self, village: Sampler) -> Bool {
   claim result == is_permutation(village.placements, @start().placements)
