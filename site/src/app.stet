@@ -12,6 +12,7 @@ import ./views/errands { Errands }
 import ./views/moth_book { MothBook }
 import ./views/notes { BackNotes }
 import ./views/stage { Stage }
+import ./views/unit_switch { UnitSwitch }
 import ./views/wish { Wish }
 import ./views/workbox { Workbox }
 
@@ -53,6 +54,7 @@ view Page() {
         <p>"Stitch a tidy village. Moths move into the threads that you leave behind it."</p>
       }
       <Errands/>
+      <UnitSwitch/>
       if cloth.commission is some(commission) { <Wish commission={commission}/> }
     </header>
     <div class="skeins"><Workbox/></div>

@@ -5,6 +5,7 @@
 // slot. Nothing is taken from the key but the commission.
 import storage
 import widgets/toasts
+import ./measure
 import ./rules/commissions { Commission, Solution, best_of }
 import ./rules/plans
 import ./rules/sampler { Sampler }
@@ -58,7 +59,7 @@ pub fn offer(commission: Commission, village: Sampler) {
   found = Solution.of(commission, village) else return
   held = best(commission)
   if not found.beats(held) { return }
-  toasts.show(words.achievement(found, held is none), kind: :success)
+  toasts.show(words.achievement(found, held is none, measure.unit), kind: :success)
   if not save(found) {
     @unsaved.push(found)
     message = "This browser has no room to save your best, so it only lasts until you leave."

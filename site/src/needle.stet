@@ -1,12 +1,14 @@
 // What the player is holding, where it's pointed, and what came of using it.
 import ./cloth
 import ./hoop
+import ./measure
 import ./rethreading
 import ./rules/motifs { Motif }
 import ./rules/plots { Plot }
 import ./rules/restitching
 import ./rules/sampler { Sampler }
 import ./rules/threads { Placement }
+import ./rules/units { Unit }
 import ./settlement
 import ./words
 
@@ -19,8 +21,9 @@ var last_motif = Motif.cottage
 
 var aim: Plot? = none
 
-// What just happened. It's shown until the work changes, or the needle is pointed somewhere else.
-var news: (Text, Sampler)? = none
+// What just happened. It's shown until the work or the unit changes, or the needle is pointed
+// somewhere else.
+var news: (Text, Sampler, Unit)? = none
 
 pub live is_unpicking = @tool == :unpick and cloth.commission is none
 
@@ -37,14 +40,14 @@ pub live preview = if @attempt is some(next) and cloth.sampler.refusal_of(next) 
   none
 }
 
-pub live remark = if @news is some((text, about)) and about == cloth.sampler {
+pub live remark = if @news is some((text, work, unit)) and work == cloth.sampler and unit == measure.unit {
   text
 } else {
   advice()
 }
 
 fn advice() -> Text {
-  if rethreading.draft is some(draft) { return words.route(draft.dye, draft.route) }
+  if rethreading.draft is some(draft) { return words.route(draft.dye, draft.route, measure.unit) }
   if hoop.is_turned {
     return words.housing(settlement.homes.size, settlement.waiting)
   }
@@ -53,7 +56,7 @@ fn advice() -> Text {
     return "A commission can't be stitched or unpicked. Turn it over to change its order."
   }
 
-  if @attempt is some(next) { return words.forecast(cloth.sampler, next) }
+  if @attempt is some(next) { return words.forecast(cloth.sampler, next, measure.unit) }
   :stitch(motif) = @tool else return "Choose a motif to unpick. Its thread goes back on the skein."
   if fits_somewhere(motif) {
     return "Choose a little blue cross, and stitch the {motif.name} there."
@@ -70,7 +73,7 @@ fn fits_somewhere(motif: Motif) -> Bool {
   plots.all.any(plot => cloth.sampler.refusal_of(Placement { motif, plot }) is none)
 }
 
-pub fn report(text: Str) { @news = (text, cloth.sampler) }
+pub fn report(text: Str) { @news = (text, cloth.sampler, measure.unit) }
 
 pub fn forget_news() { @news = none }
 
@@ -101,7 +104,7 @@ pub fn use_on(plot: Plot) {
 
 fn stitch(next: Placement) -> Text {
   var sampler = cloth.latest()
-  sampler.stitch(next) catch reason { return words.refusal(sampler, next, reason) }
+  sampler.stitch(next) catch reason { return words.refusal(sampler, next, reason, measure.unit) }
   cloth.mount(sampler)
   "{words.placement(next)} is stitched."
 }

@@ -1,5 +1,6 @@
 // Stitching the village that's in the hoop again, in another order.
 import ./cloth
+import ./measure
 import ./needle
 import ./rules/plots { Plot }
 import ./rules/restitching { used_mm }
@@ -35,5 +36,5 @@ pub fn adopt(next: Sampler, if_unchanged: Str) {
   is_unchanged = next.strands() == cloth.sampler.strands()
   extra_mm = used_mm(next) - used_mm(cloth.sampler)
   cloth.mount(next)
-  needle.report(if is_unchanged { if_unchanged } else { words.reordering(extra_mm) })
+  needle.report(if is_unchanged { if_unchanged } else { words.reordering(extra_mm, measure.unit) })
 }

@@ -1,6 +1,7 @@
 // Choosing another route for one color, a knot at a time. Nothing changes until the last knot.
 import ./cloth
 import ./hoop
+import ./measure
 import ./needle
 import ./reordering
 import ./replay
@@ -55,7 +56,7 @@ pub fn choose(knot: Placement) {
   }
 
   next = restitching.rethreaded(village, dye, route) catch _ {
-    return needle.report(words.shortfall(dye, route))
+    return needle.report(words.shortfall(dye, route, measure.unit))
   }
 
   stop()

@@ -5,11 +5,17 @@ import ./rules/motifs { Dye }
 import ./rules/plots { Plot }
 import ./rules/sampler { Refusal, Sampler }
 import ./rules/spaces { square_cm }
-import ./rules/threads { Placement, needed_mm, skein_mm }
+import ./rules/threads { Placement, Thread, needed_mm, skein_mm }
+import ./rules/units { Unit }
 
-pub fn length(mm: Int) -> Text {
-  if mm % 10 == 0 { "{mm / 10} cm" } else { "{mm / 10}.{mm % 10} cm" }
+fn figure(tenths: Int, unit: Unit) -> Text {
+  number = if tenths % 10 == 0 { "{tenths / 10}" } else { "{tenths / 10}.{tenths % 10}" }
+  "{number} {unit.symbol}"
 }
+
+pub fn length(mm: Int, unit: Unit) -> Text { figure(unit.nearest(mm), unit) }
+
+pub fn left_on(thread: Thread, unit: Unit) -> Text { figure(unit.left_on(thread), unit) }
 
 pub fn area(size: Int) -> Text {
   tenths = (size * 10 + square_cm / 2) / square_cm
@@ -19,22 +25,24 @@ pub fn area(size: Int) -> Text {
 pub fn placement(placed: Placement) -> Text { "{placed.motif.label} at {placed.plot.name()}" }
 
 // What it would take to stitch this next, or why that can't be done.
-pub fn forecast(sampler: Sampler, next: Placement) -> Text {
-  if sampler.refusal_of(next) is some(reason) { return refusal(sampler, next, reason) }
+pub fn forecast(sampler: Sampler, next: Placement, unit: Unit) -> Text {
+  if sampler.refusal_of(next) is some(reason) { return refusal(sampler, next, reason, unit) }
   thread = sampler.thread(next.motif.dye)
-  front = "{placement(next)} takes {length(next.motif.thread_mm)}"
+  front = "{placement(next)} takes {length(next.motif.thread_mm, unit)}"
   last = thread.stops.last() else return "{front}, and starts the {next.motif.dye.name} thread."
-  "{front}, and {length(thread.carry_to(next.plot))} more to reach it from {last.plot.name()}."
+  carry = length(thread.carry_to(next.plot), unit)
+  "{front}, and {carry} more to reach it from {last.plot.name()}."
 }
 
-pub fn refusal(sampler: Sampler, next: Placement, reason: Refusal) -> Text {
+pub fn refusal(sampler: Sampler, next: Placement, reason: Refusal, unit: Unit) -> Text {
   match reason {
     :outside_hoop => "That's outside the hoop."
     :taken => "{next.plot.name()} is already stitched. Unpick it to make room."
     :too_little_thread(dye) => {
       thread = sampler.thread(dye)
-      needed = "{placement(next)} needs {length(thread.cost_of(next))} of {dye.name}"
-      "{needed}, but the skein has {length(thread.left_mm)} left."
+      cost = figure(unit.too_much_for(thread, thread.cost_of(next)), unit)
+      needed = "{placement(next)} needs {cost} of {dye.name}"
+      "{needed}, but the skein has {left_on(thread, unit)} left."
     }
   }
 }
@@ -75,29 +83,29 @@ pub fn part(wanted: Part) -> Text {
   }
 }
 
-pub fn achievement(best: Solution, is_first: Bool) -> Text {
+pub fn achievement(best: Solution, is_first: Bool, unit: Unit) -> Text {
   feat = if is_first { "You've met the wish" } else { "You've beaten your best" }
-  news = "{feat} for {best.commission.label}, with {length(best.used_mm())} of thread."
+  news = "{feat} for {best.commission.label}, with {length(best.used_mm(), unit)} of thread."
   if best.earns_rosette() { "{news} That's the least possible, and earns a rosette." } else { news }
 }
 
 // How far a rethreading has got.
-pub fn route(dye: Dye, knots: [Placement]) -> Text {
+pub fn route(dye: Dye, knots: [Placement], unit: Unit) -> Text {
   if knots.is_empty() { return "Choose the {dye.name} knots, one after another." }
   names = knots.map(knot => knot.plot.name()).join(" ")
-  "The new {dye.name} route is {names}, and takes {length(needed_mm(knots))} so far."
+  "The new {dye.name} route is {names}, and takes {length(needed_mm(knots), unit)} so far."
 }
 
-pub fn shortfall(dye: Dye, knots: [Placement]) -> Text {
-  needed = "That order needs {length(needed_mm(knots))} of {dye.name}"
-  "{needed}, but the skein is only {length(skein_mm)} long."
+pub fn shortfall(dye: Dye, knots: [Placement], unit: Unit) -> Text {
+  needed = "That order needs {length(needed_mm(knots), unit)} of {dye.name}"
+  "{needed}, but the skein is only {length(skein_mm, unit)} long."
 }
 
-pub fn reordering(extra_mm: Int) -> Text {
+pub fn reordering(extra_mm: Int, unit: Unit) -> Text {
   amount = match extra_mm.sign() {
     0 => "just as much"
-    1 => "{length(extra_mm)} more"
-    else => "{length(-extra_mm)} less"
+    1 => "{figure(unit.difference(extra_mm), unit)} more"
+    else => "{figure(unit.difference(-extra_mm), unit)} less"
   }
 
   "The front is just the same, and this order takes {amount} thread."

@@ -12,6 +12,16 @@ test "a list of knots has commas, and then an and" {
 }
 
 test reordering {
-  0 => "The front is just the same, and this order takes just as much thread."
-  1 => "The front is just the same, and this order takes 0.1 cm more thread."
+  0, :centimeters => "The front is just the same, and this order takes just as much thread."
+  1, :centimeters => "The front is just the same, and this order takes 0.1 cm more thread."
+  0, :inches      => "The front is just the same, and this order takes just as much thread."
+  1, :inches      => "The front is just the same, and this order takes 0.1 in more thread."
+  -1, :inches     => "The front is just the same, and this order takes 0.1 in less thread."
+}
+
+test "every length up to several skeins reads as it does on a calculator" {
+  for mm in 0..5000 {
+    expect length(mm, :centimeters) == "{(F64(mm) / 10.0).to_fixed(1).replace(".0", "")} cm"
+    expect length(mm, :inches) == "{(F64(mm) / 25.4).to_fixed(1).replace(".0", "")} in"
+  }
 }

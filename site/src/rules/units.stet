@@ -1,11 +1,14 @@
 // The figures that are shown for lengths of thread, in tenths of a unit. Everything that's decided
 // goes by the millimeters, and never by these.
+import json { Json }
 import ./threads { Thread, skein_mm }
 
 pub table Unit | label: Str    | symbol: Str | micrometers_per_tenth: Int {
   centimeters  | "Centimeters" | "cm"        | 1000
   inches       | "Inches"      | "in"        | 2540
 }
+
+Unit is Json
 
 // A figure in centimeters is exact, and one in inches is less than a tenth from the true length.
 spec fn is_faithful(unit: Unit, tenths: Int, mm: Int) -> Bool {

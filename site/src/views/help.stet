@@ -2,6 +2,7 @@
 import widgets/dialog
 import widgets/shortcuts
 import ../commands
+import ../measure
 import ../rules/moths { motifs_per_moth }
 import ../rules/threads { skein_mm }
 import ../words
@@ -16,8 +17,13 @@ pub view Help(on.close) {
         "stitch in draws the back. Each run is a road, and each crossing is a tangle."
       </p>
       <p>
-        <b>"A skein is {words.length(skein_mm)} long. "</b>
+        <b>"A skein is {words.length(skein_mm, measure.unit)} long. "</b>
         "It pays for the motifs and for the roads between them. Unpicking winds the thread back on."
+      </p>
+      <p>
+        <b>"Measure in Centimeters or Inches. "</b>
+        "The switch is at the top of the page. Inches are rounded, but what fits a skein and what's a "
+        "best still go by the exact lengths. Areas are always in cm²."
       </p>
       <p>
         <b>"A moth comes for every {motifs_per_moth} motifs. "</b>

@@ -2,6 +2,7 @@
 import icons { Icon }
 import ../bests
 import ../commissioning
+import ../measure
 import ../orders
 import ../rules/commissions { Commission }
 import ../rules/restitching { used_mm }
@@ -21,7 +22,7 @@ pub view Wish(commission: Commission) {
   <section id="wish" class="wish" aria-label="Commission">
     <div class="heading">
       <h2>{commission.label}</h2>
-      <p class="used">"{words.length(used_mm(@village))} of thread"</p>
+      <p class="used">"{words.length(used_mm(@village), measure.unit)} of thread"</p>
     </div>
     <ul aria-label="Wish" aria-live="polite">
       for i, part in commission.wish() key i {

@@ -48,7 +48,7 @@ button[aria-pressed="true"] {
   button:disabled { display: none; }
 }
 
-@media (height < 47rem) {
+@media (height < 50rem) {
   .workbox { gap: 0.5rem; }
   .skein { row-gap: 0.25rem; }
   button { --swatch: 2.1rem; }

@@ -1,5 +1,6 @@
 // The five skeins, each with the motifs that it can stitch.
 import ../cloth
+import ../measure
 import ../needle
 import ../rules/motifs { Dye, Motif }
 import ../rules/threads { skein_mm }
@@ -19,8 +20,8 @@ view Skein(dye: Dye) {
     <div class="tag">
       <h2>{dye.label}</h2>
       <small>
-        <span><span class="length">{words.length(thread.used_mm)}</span>" used, "</span>
-        <b><span class="length">{words.length(thread.left_mm)}</span>" left"</b>
+        <span><span class="length">{words.length(thread.used_mm, measure.unit)}</span>" used, "</span>
+        <b><span class="length">{words.left_on(thread, measure.unit)}</span>" left"</b>
       </small>
     </div>
     <div class="bobbin">
