@@ -16,7 +16,8 @@ p, ul, li { margin: 0; }
 
 ul { padding: 0; list-style: none; }
 li { display: flex; align-items: center; gap: 0.4rem; }
-li b { margin-inline-start: auto; font-weight: 400; color: var(--muted-foreground); }
+li small { display: block; line-height: 1.2; font-weight: 400; color: var(--muted-foreground); }
+li b { flex: none; margin-inline-start: auto; font-weight: 400; color: var(--muted-foreground); }
 .met, .met b { font-weight: 600; color: var(--highlight); }
 
 .choices { display: flex; flex-wrap: wrap; gap: 0.3rem; }

@@ -29,7 +29,10 @@ pub view Wish(commission: Commission) {
         is_met = not @missed.has(part)
         <li class.met={is_met} aria-atomic="true">
           <Icon name={if is_met { icons.circle_check } else { icons.circle_dashed }}/>
-          <span>{words.part(part)}</span>
+          <span>
+            {words.part(part)}
+            if part is :resident(kind) { <small>{kind.haunt}</small> }
+          </span>
           <b>
             if is_met { "Met" } else { "Not met" }
           </b>

@@ -62,3 +62,41 @@ test "on a phone, a finger can rethread with the wish and the whole hoop in view
 
   expect route_in(tab, :brown) == "B4 C4 D4 F5 F2" and not tab.overflows_horizontally(css("html"))
 }
+
+test "each kind in a wish has the moth book's words, on either side of the hoop" {
+  set_time_limit(120s)
+  tab = test_tabs.open_tab("/")
+  open_commission(tab, "Market Day")
+  expect wish_in(tab)[1..] == [
+    "A Garden Tiger Walls of four colors or more Not met",
+    "A Lace Border Six sides or more Not met",
+  ]
+  open_commission(tab, "Two Lamps")
+  tab.click("Turn it over")
+  expect tab.texts(css(".wish small")) == ["Red all the way round", "Blue all the way round"]
+  open_commission(tab, "No Vacancies")
+  expect tab.count(css(".wish small")) == 0
+}
+
+test "on a phone, the words for each kind are in view with the whole hoop while I rethread" {
+  set_time_limit(120s)
+  tab = test_tabs.open_blank_tab()
+  tab.add_touch_screen()
+  tab.resize(360, 740)
+  tab.visit("/")
+  for step in ["Commissions", "Great and Small"] { tab.tap(step) }
+
+  wait(1s)
+  for step in ["Rethread", role(:menuitem, "Nettle green")] { tab.tap(step) }
+
+  expect tab.texts(css(".wish small")) == ["A hall of 40 cm² or more", "A nook of 1 cm² or less"]
+  for plot in "B2 C7 G7 G2 B7".words() {
+    for box in tab.bounding_boxes(css(".wish, .stand, .remark, .toolbar")) {
+      expect box.y >= 0.0 and box.y + box.height <= 740.0
+    }
+
+    tab.tap(knot(plot))
+  }
+
+  expect route_in(tab, :green) == "B2 C7 G7 G2 B7" and not tab.overflows_horizontally(css("html"))
+}
