@@ -88,6 +88,20 @@ test "a commission is in inches, and its best is the same in either unit" {
     == "Best 47.8 cm, least possible 47.8 cm Rosette"
 }
 
+test "an order that's a millimeter shorter is a new best, though it shows the same inches" {
+  set_time_limit(120s)
+  tab = open_village("")
+  tab.click("Inches")
+  open_commission(tab, "The Lodger")
+  for route in ["C5 F3 D3 C3 F5", "C3 F3 F5 C5 D3"] {
+    rethread(tab, :red, route)
+    expect tab.texts(css(".standing")) == ["Best 19.9 in, least possible 18.8 in"]
+  }
+
+  expect remark(tab) == "The front is just the same, and this order takes 0.1 in less thread."
+  expect tab.stored_keys(:unsent).filter(it => it.starts_with("best/")) == ["best/lodger/505"]
+}
+
 test "a message that Redo would bring back doesn't come in the old unit" {
   set_time_limit(120s)
   tab = open_back(bow_tie)

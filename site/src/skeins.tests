@@ -37,17 +37,30 @@ fn used_mm(village: [Placement], dye: Dye) -> Int {
 
 fn centimeters(mm: Int) -> Text { "{(F64(mm) / 10.0).to_fixed(1).replace(".0", "")} cm" }
 
-fn expect_skeins(tab: BrowserTab, village: [Placement]) {
+fn inches(count: F64) -> Text { "{count.to_fixed(1).replace(".0", "")} in" }
+
+// In inches too, the two figures add up to the skein.
+fn figures_for(used: Int, unit: Str) -> Text {
+  if unit == "Centimeters" {
+    return "{centimeters(used)} used, {centimeters(1200 - used)} left"
+  }
+
+  rounded = (F64(used) / 2.54).round() / 10.0
+  "{inches(rounded)} used, {inches(47.2 - rounded)} left"
+}
+
+fn expect_skeins(tab: BrowserTab, village: [Placement], unit: Str) {
   expect plans.parse(plan_in(tab) else "") == village.list()
   for dye in Dye.all {
-    used = used_mm(village, dye)
-    expect skein(tab, dye.name) == "{centimeters(used)} used, {centimeters(1200 - used)} left"
+    expect skein(tab, dye.name) == figures_for(used_mm(village, dye), unit)
   }
 }
 
 test "every skein adds up through a long sitting of stitching, unpicking and undoing" {
-  set_time_limit(120s)
+  set_time_limit(5m)
   tab = open_village("")
+  unit = each("Centimeters", "Inches")
+  tab.click(unit)
   var dice = random.new(1), village = List<Placement>(), stitched = Set<Motif>(), refusals = 0
   for step in 0..90 {
     motif = Motif.all[dice.below(Motif.all.size)]
@@ -68,16 +81,16 @@ test "every skein adds up through a long sitting of stitching, unpicking and und
       }
     }
 
-    expect_skeins(tab, village)
+    expect_skeins(tab, village, unit)
     if step % 9 == 0 and village != earlier {
       tab.click("Undo")
-      expect_skeins(tab, earlier)
+      expect_skeins(tab, earlier, unit)
       tab.click("Redo")
     }
   }
 
   tab.reload()
-  expect_skeins(tab, village)
+  expect_skeins(tab, village, unit)
 
   // The sitting was long enough to use every motif, and to run a skein down.
   expect stitched.size == Motif.all.size and refusals > 0
@@ -102,11 +115,13 @@ test "in any window, every skein shows both its figures, and they stay in their 
   // A few motifs leave the longest figures on the skeins, and a full hoop has used the longest.
   village = scattered(3, each(9, 400))
   tab = open_village(plans.write(village))
+  unit = each("Centimeters", "Inches")
+  tab.click(unit)
   for (width, height) in [
     (360, 740), (479, 900), (480, 900), (740, 360), (820, 1180), (1088, 700),
   ] {
     tab.resize(width, height)
-    expect_skeins(tab, village.placements)
+    expect_skeins(tab, village.placements, unit)
     expect not tab.overflows_horizontally(css("html"))
     figures = tab.bounding_boxes(css(".skein small > *"))
     expect figures.size == 10

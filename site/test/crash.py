@@ -152,9 +152,11 @@ def main():
                     tab.expect(".stop:not(.chosen)", 5 - chosen, "A knot wasn't chosen")
                     tab.click(f"#knot-{plot}")
             tab.expect(".rosette", 1, "The rosette wasn't earned")
+            tab.press("Inches")
             time.sleep(SECONDS_BEFORE_THE_KILL)
 
         with tab_until_killed(chromium, profile, address) as tab:
+            tab.expect(".units :last-child[aria-pressed=true]", 1, "The crash took the unit")
             tab.press("Commissions")
             tab.expect(".rosette", 1, "The crash took a best")
             tab.press("The Lodger")
