@@ -40,7 +40,9 @@ pub live preview = if @attempt is some(next) and cloth.sampler.refusal_of(next) 
   none
 }
 
-pub live remark = if @news is some((text, work, unit)) and work == cloth.sampler and unit == measure.unit {
+pub live remark = if @news is some((text, work, unit))
+    and work == cloth.sampler
+    and unit == measure.unit {
   text
 } else {
   advice()

@@ -1,8 +1,14 @@
 // The switch between centimeters and inches.
+import ../bests
+import ../cloth
 import ../measure
+import ../orders
 import ../rules/units { Unit }
 
 pub view UnitSwitch() {
+  // Switching saves no village, order or best.
+  claim cloth.save_own never called and orders.save never called and bests.save never called
+
   <div class="units segmented" role="group" aria-label="Measure thread in">
     for unit in Unit.all {
       <button class="small" aria-pressed={unit == measure.unit} on.click={measure.choose(unit)}>

@@ -20,7 +20,9 @@ view Skein(dye: Dye) {
     <div class="tag">
       <h2>{dye.label}</h2>
       <small>
-        <span><span class="length">{words.length(thread.used_mm, measure.unit)}</span>" used, "</span>
+        <span>
+          <span class="length">{words.length(thread.used_mm, measure.unit)}</span>" used, "
+        </span>
         <b><span class="length">{words.left_on(thread, measure.unit)}</span>" left"</b>
       </small>
     </div>
