@@ -2,10 +2,14 @@ import widgets/dialog
 import widgets/shortcuts
 import widgets/toasts
 import widgets/tooltips
+import ./bests
+import ./orders
 import ./cloth
 import ./commands
 import ./earlier
 import ./hoop
+import ./measure
+import ./sightings
 import ./rules/restitching { is_next_step }
 import ./sharing { BrowserCopier, Copier }
 import ./views/errands { Errands }
@@ -38,6 +42,20 @@ claim before earlier.discard(_) { dialog.confirm returned true }
 claim before cloth.save_own(_) { cloth.open_commission() returned none }
 claim before earlier.keep(_) { cloth.open_commission() returned none }
 claim before earlier.discard(_) { cloth.open_commission() returned none }
+
+// A toast that stays until it's dismissed would pile up, if it were shown each time.
+claim before toasts.show(_, _, duration) { duration != 0s }
+
+// Only these write to the browser's storage, and the player is told if one of them can't.
+claim never uses Storage.set except [
+  cloth.save_own,
+  earlier.keep,
+  earlier.discard,
+  orders.save,
+  bests.save,
+  measure.choose,
+  sightings.record,
+]
 
 view Page() {
   var listener = shortcuts.Listener()

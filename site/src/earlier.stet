@@ -4,6 +4,7 @@
 // listed once, and two tabs that keep villages at the same moment can't erase each other's, as they
 // could in one slot. Nor would `storage.records` do, since it only learns of a failure later, when
 // the village has already left the hoop.
+import widgets/toasts
 import ./rules/plans
 import ./rules/sampler { Sampler }
 
@@ -22,7 +23,11 @@ pub fn keep(village: Sampler) -> Bool {
   Storage.set(:unsent, key_prefix + plans.write(village), "{turn}")
 }
 
-pub fn discard(plan: Str) { _ = Storage.set(:unsent, key_prefix + plan, none) }
+pub fn discard(plan: Str) {
+  claim after Storage.set returned false { toasts.show called }
+
+  _ = Storage.set(:unsent, key_prefix + plan, none)
+}
 
 pub fn load() -> Shelf {
   newest_first = saved_turns().sorted().reversed()

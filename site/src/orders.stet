@@ -80,6 +80,8 @@ pub fn step_forward(commission: Commission) {
 }
 
 fn save(commission: Commission, village: Sampler) {
+  claim after Storage.set returned false { toasts.show called }
+
   // An order counts however it was reached.
   bests.offer(commission, village)
 

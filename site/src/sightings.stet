@@ -35,5 +35,7 @@ task note_newcomers {
   await sleep(landing_time)
   kinds = @newcomers
   toasts.show("New in your moth book: {kinds.map(kind => kind.label).join(", ")}")
-  @book.change(it => it.seen.extend(kinds))
+  record(kinds)
 }
+
+fn record(kinds: List<Species>) { @book.change(it => it.seen.extend(kinds)) }

@@ -56,3 +56,73 @@ test "a stitch that there's no room for is reported after a dismissal, until a l
   tab.click("F3, bare")
   expect warnings_in(tab) == [] and visits.plan_in(tab) == "pond D4 cottage C3 E3 F3"
 }
+
+// Each way of changing something that's saved, and the words of a warning that covers it.
+table Change  | subject: Str {
+  stitch      | "save your village"
+  unpick      | "save your village"
+  reorder     | "save your village"
+  undo        | "save your village"
+  fresh_cloth | "keep your village"
+  put_back    | "keep your village"
+  order       | "save that order"
+  undo_order  | "save that order"
+  best        | "save your best"
+  unit        | "save your choice of unit"
+  sighting    | "save your moth book"
+}
+
+// This makes another change in each of three rounds.
+fn make(tab: BrowserTab, change: Change, round: Int) {
+  match change {
+    :stitch => tab.click("A{round + 3}, bare")
+    :unpick => tab.click(css("#plot-{["C3", "E5", "C5"][round]}"))
+    :reorder => rethread(tab, :red, ["C3 C5 E5 E3", "E3 E5 C5 C3", "C5 C3 E3 E5"][round])
+    :undo | :undo_order => tab.click(["Undo", "Redo", "Undo"][round])
+    :fresh_cloth => for step in ["Fresh cloth", "Unpick it all"] { tab.click(step) }
+    :put_back => {
+      visits.put_back(tab, 0)
+      tab.click("Back to the hoop")
+    }
+    :order => {
+      open_commission(tab, ["The Lodger", "Two Lamps", "Market Day"][round])
+      tab.click("Shuffle")
+    }
+    :best => rethread(tab, :red, ["C3 F3 F5 C5 D3", "F3 C5 C3 D3 F5", "F3 F5 C3 D3 C5"][round])
+    :unit => tab.click(["Inches", "Centimeters", "Inches"][round])
+    :sighting => {
+      tab.store(:unsent, "village", "{["pond", "wheat", "tree"][round]} C3 E5 C5 E3")
+      wait(2s)
+    }
+  }
+}
+
+fn get_ready(tab: BrowserTab, change: Change) {
+  match change {
+    :unpick => tab.click("Unpick")
+    :reorder | :sighting => tab.click("Turn it over")
+    :undo => tab.click("A3, bare")
+    :put_back => tab.store(:unsent, "earlier/pond D4", "1")
+    :best => open_commission(tab, "The Lodger")
+    :undo_order => make(tab, :order, 0)
+    else => {}
+  }
+
+  wait(2s)
+}
+
+test "any change that can't be saved has one warning, whether or not the last was dismissed" {
+  set_time_limit(5m)
+  change = Change.all[each(0..Change.all.size)]
+  tab = open_village("cottage C3 E5 C5 E3")
+  get_ready(tab, change)
+  expect warnings_in(tab) == []
+  tab.set_storage_full(true)
+  for round in 0..3 {
+    if round == 1 { dismiss_all(tab) }
+    make(tab, change, round)
+    shown = warnings_in(tab)
+    expect (change, round, shown.count(it => it.contains(change.subject))) == (change, round, 1)
+    expect Set.of(shown).size == shown.size
+  }
+}
