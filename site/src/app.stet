@@ -19,6 +19,7 @@ import ./views/stage { Stage }
 import ./views/unit_switch { UnitSwitch }
 import ./views/wish { Wish }
 import ./views/workbox { Workbox }
+import ./warnings { Warnings }
 
 with Copier = BrowserCopier {}
 
@@ -43,7 +44,7 @@ claim before cloth.save_own(_) { cloth.open_commission() returned none }
 claim before earlier.keep(_) { cloth.open_commission() returned none }
 claim before earlier.discard(_) { cloth.open_commission() returned none }
 
-// A toast that stays until it's dismissed would pile up, if it were shown each time.
+// A toast that stays until it's dismissed could pile up, so those go by `warnings.show`.
 claim before toasts.show(_, _, duration) { duration != 0s }
 
 // Only these write to the browser's storage, and the player is told if one of them can't.
@@ -51,7 +52,7 @@ claim never uses Storage.set except [
   cloth.save_own,
   earlier.keep,
   earlier.discard,
-  orders.save,
+  orders.write,
   bests.save,
   measure.choose,
   sightings.record,
@@ -81,6 +82,7 @@ view Page() {
       if hoop.is_turned { <BackNotes/> } else { <MothBook/> }
     </aside>
     <toasts.ToastList/>
+    <Warnings/>
     <dialog.ConfirmDialog/>
     <tooltips.Tooltips/>
   </main>

@@ -9,6 +9,7 @@ import ./measure
 import ./rules/commissions { Commission, Solution, best_of }
 import ./rules/plans
 import ./rules/sampler { Sampler }
+import ./warnings
 import ./words
 
 const key_prefix = "best/"
@@ -46,7 +47,7 @@ pub fn look_again() {
     if entry.solution is not none or @entries.has(entry) { continue }
     message =
       "Your best for {entry.commission.label} couldn't be read. Its text has been kept aside."
-    toasts.show(message, kind: :warning, duration: 0s)
+    warnings.show(message, kind: :warning)
   }
 
   @entries = found
@@ -62,8 +63,7 @@ pub fn offer(commission: Commission, village: Sampler) {
   toasts.show(words.achievement(found, held is none, measure.unit), kind: :success)
   if not save(found) {
     @unsaved.push(found)
-    message = "This browser has no room to save your best, so it only lasts until you leave."
-    toasts.show(message, kind: :error, duration: 0s)
+    warnings.show("This browser has no room to save your best, so it only lasts until you leave.")
   }
 
   look_again()

@@ -2,12 +2,12 @@
 // Their own is saved here, with the steps that led to it.
 import storage
 import extra/undo
-import widgets/toasts
 import ./earlier
 import ./orders
 import ./rules/commissions { Commission }
 import ./rules/plans
 import ./rules/sampler { Sampler }
+import ./warnings
 
 // A first visit finds a village already begun, so that there's something to turn over.
 const example_plan = """
@@ -36,6 +36,7 @@ live saved = storage.slot(
   area: :unsent,
   from_text: checked_plan,
   to_text: plain_plan,
+  shows_notice: false,
   on.outside_change: @history.clear(),
 )
 
@@ -68,8 +69,10 @@ task watch_the_save {
 
 fn report_if_unreadable() {
   if @is_unreadable and not @has_reported {
-    message = "The saved village couldn't be read. Its text has been kept aside."
-    toasts.show(message, kind: :warning, duration: 0s)
+    warnings.show(
+      "The saved village couldn't be read. Its text has been kept aside.",
+      kind: :warning,
+    )
   }
 
   @has_reported = @is_unreadable
@@ -109,7 +112,10 @@ pub fn switch_to(chosen: Commission?) {
 // This is a call, so that a claim can say what has to wait for it.
 pub fn open_commission() -> Commission? { @commission }
 
-fn save_own(plan: Text) { @saved.set(plan) }
+fn save_own(plan: Text) {
+  @saved.set(plan)
+  warnings.report_save("your village", @saved.has_failed)
+}
 
 pub fn is_own_work(work: Sampler) -> Bool { work != example and not work.placements.is_empty() }
 
@@ -130,11 +136,7 @@ pub fn replace(next: Sampler) -> Bool {
   work = latest()
   if work == next { return true }
   if is_own_work(work) and not earlier.keep(work) {
-    toasts.show(
-      "This browser has no room to keep your village, so it stays in the hoop.",
-      kind: :error,
-      duration: 0s,
-    )
+    warnings.show("This browser has no room to keep your village, so it stays in the hoop.")
     return false
   }
 

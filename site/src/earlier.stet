@@ -4,9 +4,9 @@
 // listed once, and two tabs that keep villages at the same moment can't erase each other's, as they
 // could in one slot. Nor would `storage.records` do, since it only learns of a failure later, when
 // the village has already left the hoop.
-import widgets/toasts
 import ./rules/plans
 import ./rules/sampler { Sampler }
+import ./warnings
 
 pub const key_prefix = "earlier/"
 
@@ -24,9 +24,11 @@ pub fn keep(village: Sampler) -> Bool {
 }
 
 pub fn discard(plan: Str) {
-  claim after Storage.set returned false { toasts.show called }
+  claim after Storage.set returned false { warnings.show called }
 
-  _ = Storage.set(:unsent, key_prefix + plan, none)
+  if not Storage.set(:unsent, key_prefix + plan, none) {
+    warnings.show("This browser wouldn't discard that village, so it stays in the list.")
+  }
 }
 
 pub fn load() -> Shelf {

@@ -1,8 +1,9 @@
 // The unit that lengths of thread are shown in, which all tabs share.
 import storage
 import ./rules/units { Unit }
+import ./warnings
 
-live saved = storage.slot("unit", Unit.centimeters, area: :unsent)
+live saved = storage.slot("unit", Unit.centimeters, area: :unsent, shows_notice: false)
 
 pub live unit = @saved.value
 
@@ -14,4 +15,7 @@ task catch_up {
   }
 }
 
-pub fn choose(chosen: Unit) { @saved.set(chosen) }
+pub fn choose(chosen: Unit) {
+  @saved.set(chosen)
+  warnings.report_save("your choice of unit", @saved.has_failed)
+}

@@ -4,11 +4,11 @@
 // slot's key is fixed, so that would take six of them, and a choice among the six at every use.
 import storage
 import extra/undo
-import widgets/toasts
 import ./bests
 import ./rules/commissions { Commission }
 import ./rules/plans
 import ./rules/sampler { Sampler }
+import ./warnings
 
 const key_prefix = "order/"
 
@@ -21,7 +21,6 @@ data Work {
 }
 
 var works: List<Work> = Commission.all.map(it => Work { village: it.start() })
-var has_failed = false
 
 live other_tabs = storage.watch(key_prefix, on.outside_change: look_again())
 
@@ -54,7 +53,7 @@ pub fn look_again() {
     if found is none {
       message =
         "Your latest order for {commission.label} couldn't be read. Its text has been kept aside."
-      toasts.show(message, kind: :warning, duration: 0s)
+      warnings.show(message, kind: :warning)
     }
   }
 }
@@ -80,10 +79,13 @@ pub fn step_forward(commission: Commission) {
 }
 
 fn save(commission: Commission, village: Sampler) {
-  claim after Storage.set returned false { toasts.show called }
-
   // An order counts however it was reached.
   bests.offer(commission, village)
+  write(commission, village)
+}
+
+fn write(commission: Commission, village: Sampler) {
+  claim after Storage.set returned false { warnings.show called }
 
   (key, plan) = (key_prefix + commission.name, plans.write(village))
   edit work = @works[Int(commission)]
@@ -92,9 +94,9 @@ fn save(commission: Commission, village: Sampler) {
     and Storage.set(:unsent, key, plan)
   if is_saved {
     (work.text, work.is_unreadable) = (plan, false)
-  } else if not @has_failed {
-    toasts.show("This browser has no room to save that order.", kind: :error, duration: 0s)
+  } else {
+    warnings.show(
+      "This browser has no room to save that order. Any unsaved order only lasts until you leave."
+    )
   }
-
-  @has_failed = not is_saved
 }

@@ -5,6 +5,7 @@ import widgets/toasts
 import ./hoop
 import ./rules/species { Species }
 import ./settlement
+import ./warnings
 
 // A moth has to land before it counts.
 const landing_time = 1.5s
@@ -13,7 +14,7 @@ data Book is Json { seen: List<Species> = [] }
 
 // Earlier versions saved the book here, where a crash can take the last minute of it.
 live book_before = storage.slot("moth-book", Book {})
-live book = storage.slot("moth-book", @book_before.value, area: :unsent)
+live book = storage.slot("moth-book", @book_before.value, area: :unsent, shows_notice: false)
 
 pub live seen = Species.all.filter(kind => @book.value.seen.has(kind))
 
@@ -24,8 +25,7 @@ live newcomers = Species.all.filter(kind => {
 task report_if_unreadable {
   run while @book.is_unreadable or @book.found is none and @book_before.is_unreadable
 
-  message = "Your moth book couldn't be read. Its text has been kept aside."
-  toasts.show(message, kind: :warning, duration: 0s)
+  warnings.show("Your moth book couldn't be read. Its text has been kept aside.", kind: :warning)
 }
 
 task note_newcomers {
@@ -38,4 +38,7 @@ task note_newcomers {
   record(kinds)
 }
 
-fn record(kinds: List<Species>) { @book.change(it => it.seen.extend(kinds)) }
+fn record(kinds: List<Species>) {
+  @book.change(it => it.seen.extend(kinds))
+  warnings.report_save("your moth book", @book.has_failed)
+}

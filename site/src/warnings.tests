@@ -78,7 +78,7 @@ fn make(tab: BrowserTab, change: Change, round: Int) {
     :stitch => tab.click("A{round + 3}, bare")
     :unpick => tab.click(css("#plot-{["C3", "E5", "C5"][round]}"))
     :reorder => rethread(tab, :red, ["C3 C5 E5 E3", "E3 E5 C5 C3", "C5 C3 E3 E5"][round])
-    :undo | :undo_order => tab.click(["Undo", "Redo", "Undo"][round])
+    :undo | :undo_order => tab.click("Undo")
     :fresh_cloth => for step in ["Fresh cloth", "Unpick it all"] { tab.click(step) }
     :put_back => {
       visits.put_back(tab, 0)
@@ -101,10 +101,13 @@ fn get_ready(tab: BrowserTab, change: Change) {
   match change {
     :unpick => tab.click("Unpick")
     :reorder | :sighting => tab.click("Turn it over")
-    :undo => tab.click("A3, bare")
+    :undo => for round in 0..3 { make(tab, :stitch, round) }
     :put_back => tab.store(:unsent, "earlier/pond D4", "1")
     :best => open_commission(tab, "The Lodger")
-    :undo_order => make(tab, :order, 0)
+    :undo_order => {
+      open_commission(tab, "Market Day")
+      for _ in 0..3 { tab.click("Shuffle") }
+    }
     else => {}
   }
 

@@ -7,7 +7,7 @@ import ../rules/units { Unit }
 
 pub view UnitSwitch() {
   // Switching saves no village, order or best.
-  claim cloth.save_own never called and orders.save never called and bests.save never called
+  claim cloth.save_own never called and orders.write never called and bests.save never called
 
   <div class="units segmented" role="group" aria-label="Measure thread in">
     for unit in Unit.all {

@@ -1,0 +1,32 @@
+// The warnings that stay until they're dismissed. There's never a second copy of one, and one that
+// has been dismissed can come back.
+import widgets/toasts { Kind }
+
+data Warning { key text: Text, kind: Kind }
+
+var showing: List<Warning> = []
+
+pub fn show(text: Str, kind: Kind = :error) {
+  if not @showing.any(it => it.text == text) { @showing.push(Warning { text, kind }) }
+}
+
+fn withdraw(text: Str) { @showing.retain(it => it.text != text) }
+
+// Call this after each save of a slot, in place of Stet's notice, which doesn't come back once it's
+// dismissed. A slot is saved whole, so a save that works makes up for those that didn't.
+pub fn report_save(subject: Str, has_failed: Bool) {
+  text = "This browser has no room to save {subject}, so your changes only last until you leave."
+  if has_failed { show(text) } else { withdraw(text) }
+}
+
+pub view Warnings() {
+  for warning in @showing { <Toast warning={warning}/> }
+}
+
+view Toast(warning: Warning) {
+  // Only a toast with a button says when it has been dismissed.
+  task stay {
+    _ = await toasts.show_with_button(warning.text, "OK", kind: warning.kind, duration: 0s)
+    withdraw(warning.text)
+  }
+}
