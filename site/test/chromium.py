@@ -57,6 +57,13 @@ class Tab:
                 sys.exit(f"{complaint}: expected {count} of {selector}, and found {found}")
             time.sleep(0.1)
 
+    def reload(self):
+        self.evaluate("document.body.classList.add('stale'); location.reload()")
+        self.expect("body:not(.stale) main", 1, "The page didn't load again")
+
+    def close(self):
+        self.call("Page.close")
+
     def click(self, selector):
         self.evaluate(f"document.querySelector({json.dumps(selector)}).click()")
 
