@@ -1,3 +1,4 @@
+import router
 import widgets/dialog
 import widgets/shortcuts
 import widgets/toasts
@@ -43,6 +44,13 @@ claim before earlier.discard(_) { dialog.confirm returned true }
 claim before cloth.save_own(_) { cloth.open_commission() returned none }
 claim before earlier.keep(_) { cloth.open_commission() returned none }
 claim before earlier.discard(_) { cloth.open_commission() returned none }
+
+// A link stays in the address bar until it's been opened, declined or reported as frayed.
+claim before router.replace(_) {
+  cloth.replace returned true
+    or dialog.confirm returned false
+    or (sharing.village_in returned none and toasts.show called)
+}
 
 // A toast that stays until it's dismissed could pile up, so those go by `warnings.show`.
 claim before toasts.show(_, _, duration) { duration != 0s }

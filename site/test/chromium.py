@@ -47,15 +47,19 @@ class Tab:
                 return reply.get("result", {})
 
     def evaluate(self, script):
-        return self.call("Runtime.evaluate", expression=script).get("result", {}).get("value")
+        reply = self.call("Runtime.evaluate", expression=script, awaitPromise=True)
+        return reply.get("result", {}).get("value")
+
+    def expect_value(self, script, value, complaint):
+        deadline = time.monotonic() + PATIENCE_SECONDS
+        while (found := self.evaluate(script)) != value:
+            if time.monotonic() > deadline:
+                sys.exit(f"{complaint}: expected {value!r} from {script}, and found {found!r}")
+            time.sleep(0.1)
 
     def expect(self, selector, count, complaint):
-        deadline = time.monotonic() + PATIENCE_SECONDS
         script = f"document.querySelectorAll({json.dumps(selector)}).length"
-        while (found := self.evaluate(script)) != count:
-            if time.monotonic() > deadline:
-                sys.exit(f"{complaint}: expected {count} of {selector}, and found {found}")
-            time.sleep(0.1)
+        self.expect_value(script, count, complaint)
 
     def reload(self):
         self.evaluate("document.body.classList.add('stale'); location.reload()")
