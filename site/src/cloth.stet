@@ -103,6 +103,10 @@ pub fn latest() -> Sampler {
   @sampler
 }
 
+// After a crash the page opens on an older village, and Stet puts the newest back a moment later.
+// Nothing says when there's none to put back, but a read of any file waits its turn behind that.
+pub fn wait_for_recovery() { _ = await Storage.get_file("none") }
+
 // None brings back the player's own village.
 pub fn switch_to(chosen: Commission?) {
   @commission = chosen

@@ -5,6 +5,7 @@ import router
 import widgets/dialog
 import widgets/toasts
 import ./cloth
+import ./commissioning
 import ./rules/plans
 import ./rules/plots { Plot }
 import ./rules/sampler { Sampler }
@@ -44,7 +45,7 @@ task open_link {
   (motifs, plan) = (router.query("motifs"), router.query("village"))
   if motifs is none and plan is none { return }
   if village_in(plan else "", motifs) is some(shared) {
-    await offer(shared)
+    if not await offer(shared) { return }
   } else {
     toasts.show("That link is frayed, so its village can't be stitched.", kind: :warning)
   }
@@ -66,7 +67,12 @@ fn village_in(plan: Str, motifs: Str?) -> Sampler? {
   if is_whole { shared } else { none }
 }
 
-fn offer(shared: Sampler) {
+// Returns false if the village was wanted, but couldn't be opened.
+fn offer(shared: Sampler) -> Bool {
+  await cloth.wait_for_recovery()
+
+  // On a slow disk, the player may have taken one up meanwhile.
+  if cloth.commission is not none { commissioning.put_down() }
   if cloth.has_own_work() and shared != cloth.sampler {
     detail = "It takes the place of yours. {cloth.reassurance}"
     is_wanted = await dialog.confirm(
@@ -75,8 +81,8 @@ fn offer(shared: Sampler) {
       accept: "Open it",
       decline: "Keep mine",
     )
-    if not is_wanted { return }
+    if not is_wanted { return true }
   }
 
-  _ = cloth.replace(shared)
+  cloth.replace(shared)
 }

@@ -72,3 +72,15 @@ test "a link that the browser won't copy is put in a field" with Copier = Refusi
   tab.press("escape")
   expect tab.count(role(:field)) == 0 and tab.is_focused("Copy link")
 }
+
+test "a link that there's no room to open stays in the address bar, to be tried again" {
+  tab = open_village("pond D4")
+  tab.set_storage_full(true)
+  tab.visit("/?motifs=1&village=tree-C3")
+  tab.click("Open it")
+  expect tab.has_text(css(".toast"), "no room to keep your village") and plan_in(tab) == "pond D4"
+  tab.set_storage_full(false)
+  tab.reload()
+  tab.click("Open it")
+  expect plan_in(tab) == "tree C3" and tab.address() == "/"
+}

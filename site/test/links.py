@@ -108,6 +108,10 @@ def open_link(browser, case):
         tab = Tab(browser, link_to(case.shared, case.address))
         tab.press(*case.meanwhile or [])
 
+    # The link's question waits its turn behind another.
+    if case.meanwhile == ["Fresh cloth"]:
+        tab.press("Cancel")
+
     # The page goes by the newest village, as it would have without the crash.
     is_at_stake = case.newest() not in ["", case.shared]
     if is_at_stake:
