@@ -59,8 +59,44 @@ header p { margin: 0.5rem 0 0; color: var(--muted-foreground); }
       "stage notes" 1fr
       / minmax(0, max(19rem, 100dvh - 9rem)) 21rem;
     column-gap: 2rem;
+    padding-bottom: 0.75rem;
   }
 
   .room.dark { grid-template-areas: "stage title" "stage notes" "stage workbox"; }
-  .stage { position: sticky; top: 0.75rem; align-self: start; }
+
+  .stage {
+    position: sticky;
+    top: 0.75rem;
+    align-self: start;
+    display: flex;
+    flex-direction: column;
+    max-height: calc(100dvh - 1.5rem);
+  }
+}
+
+/* On a phone that's held sideways, the buttons go beside the hoop, so that it can be larger. */
+@media (width < 68rem) and (height < 32rem) and (aspect-ratio > 3 / 2) {
+  .room {
+    --side: clamp(14rem, 40vw, 21rem);
+    grid-template:
+      "stage title"
+      "stage workbox"
+      "stage notes" 1fr
+      / minmax(0, max(24rem, 100dvh + 4rem)) var(--side);
+    column-gap: 1rem;
+    padding-block: 0.5rem;
+  }
+
+  .room.dark { grid-template-areas: "stage title" "stage notes" "stage workbox"; }
+  .room :global(.toasts) { max-width: calc(var(--side) - 0.25rem); }
+
+  .stage {
+    position: sticky;
+    top: 0.5rem;
+    display: grid;
+    grid-template: "toolbar stand" minmax(0, 1fr) "remark remark" auto / 7rem minmax(0, 1fr);
+    column-gap: 0.5rem;
+    height: calc(100dvh - 1rem);
+    max-height: none;
+  }
 }

@@ -46,7 +46,7 @@ test "on a phone that's held sideways, the hoop, its message and its buttons sta
 // This is the most knots that a skein allows, so its route makes the longest message.
 const winding = "B2 C2 D2 E2 F2 G2 G3 F3 E3 D3 C3 B3 B4 C4 D4 E4 F4 G4 G5 F5 E5 D5 C5 B5"
 
-test "on any small screen that's wider than it's tall, they stay in view with the longest message" {
+test "on a phone or a tablet of any size, held sideways, they stay in view with the longest message" {
   set_time_limit(5m)
   tab = open_phone(844, 390)
   tab.store(:unsent, "village", "hedge {winding}")
@@ -57,8 +57,8 @@ test "on any small screen that's wider than it's tall, they stay in view with th
   }
 
   for (width, height) in [
-    (568, 320), (640, 360), (667, 375), (703, 330), (704, 479), (704, 480), (780, 493), (844, 290),
-    (932, 430), (960, 540), (1024, 600), (1087, 400), (1087, 768),
+    (568, 320), (640, 360), (667, 375), (703, 330), (704, 479), (704, 480), (780, 493), (800, 540),
+    (844, 290), (932, 430), (960, 540), (1024, 600), (1087, 400), (1087, 768),
   ] {
     tab.resize(width, height)
     expect_in_view_throughout(tab, width, height)

@@ -55,7 +55,7 @@ button[aria-pressed="true"] {
 }
 
 @media (width < 68rem) {
-  .workbox { grid-template-columns: repeat(5, minmax(0, 1fr)); gap: 0.4rem; }
+  .workbox { grid-template-columns: repeat(auto-fit, minmax(3.25rem, 1fr)); gap: 0.4rem; }
   .skein { container-type: inline-size; grid-template-columns: minmax(0, 1fr); align-content: start; }
   .tag { order: 2; flex-direction: column; align-items: center; text-align: center; }
   .bobbin { order: 1; }
