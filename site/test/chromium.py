@@ -37,12 +37,13 @@ class Tab:
         self.browser.stdin.write(json.dumps(request).encode() + b"\0")
         self.browser.stdin.flush()
         while True:
-            message = b""
-            while (byte := self.browser.stdout.read(1)) != b"\0":
-                if not byte:
+            message = bytearray()
+            while not message.endswith(b"\0"):
+                waiting = self.browser.stdout.peek()
+                if not waiting:
                     sys.exit("Chromium stopped by itself")
-                message += byte
-            reply = json.loads(message)
+                message += self.browser.stdout.read(waiting.find(b"\0") + 1 or len(waiting))
+            reply = json.loads(message[:-1])
             if reply.get("id") == self.calls:
                 return reply.get("result", {})
 
