@@ -9,8 +9,11 @@ import time
 
 from chromium import PATIENCE_SECONDS, Tab, browser_until_killed, new_profile, serve
 
+# A knot's button is empty, and lets the drawing show through.
+CHOSEN = ":is([aria-pressed=true], [aria-selected=true]):not(:empty)"
+
 # This is given a picture of the window, and returns a line for each fault in it.
-FAULTS = """async (png, labels, dots) => {
+FAULTS = """async (png, chosen) => {
     const bytes = Uint8Array.from(atob(png), letter => letter.charCodeAt(0));
     const picture = await createImageBitmap(new Blob([bytes]));
     const pen = new OffscreenCanvas(picture.width, picture.height).getContext("2d");
@@ -37,22 +40,38 @@ FAULTS = """async (png, labels, dots) => {
         return Math.max(one / other, other / one);
     };
 
+    // What's hidden, scrolled away or under a menu is left out.
+    const isInSight = (element, { left, right, top, bottom } = element.getBoundingClientRect()) => {
+        const points = [left + 3, right - 3].flatMap(x => [[x, top + 3], [x, bottom - 3]]);
+        return right - left > 6 && points.every(it => element.contains(document.elementFromPoint(...it)));
+    };
+    const inSight = selector => [...document.querySelectorAll(selector)].filter(it => isInSight(it));
+
     const faults = [];
-    for (const element of document.querySelectorAll(labels)) {
-        const texts = document.createTreeWalker(element, NodeFilter.SHOW_TEXT);
-        for (let text; text = texts.nextNode();) {
-            if (!text.data.trim()) continue;
-            const range = new Range();
-            range.selectNode(text);
-            const [ground, ...inks] = colorsIn(range.getBoundingClientRect());
-            const ratio = Math.max(1, ...inks.map(ink => contrast(ink, ground)));
-            if (ratio < 4.5) faults.push(`${text.data} has a contrast of ${ratio.toFixed(1)}`);
-        }
+    const texts = document.createTreeWalker(document.querySelector("main"), NodeFilter.SHOW_TEXT);
+    for (let text; text = texts.nextNode();) {
+        const range = new Range();
+        range.selectNode(text);
+        const [box, owner] = [range.getBoundingClientRect(), text.parentElement];
+        if (!text.data.trim() || owner.closest("svg, :disabled, [aria-disabled=true]")) continue;
+        if (!isInSight(owner, box)) continue;
+        const [ground, ...inks] = colorsIn(box);
+        const ratio = Math.max(1, ...inks.map(ink => contrast(ink, ground)));
+        if (ratio < 4.5) faults.push(`${text.data} has a contrast of ${ratio.toFixed(1)}`);
     }
 
-    for (const dot of document.querySelectorAll(dots)) {
-        const dye = parseInt(getComputedStyle(dot).getPropertyValue("--middling").slice(1), 16);
-        if (!colorsIn(dot.getBoundingClientRect()).includes(dye)) faults.push(`${dot.className} is gone`);
+    const [page] = colorsIn({ x: 0, y: 0, width: 4, height: 4 });
+    for (const element of inSight(chosen)) {
+        const [ground] = colorsIn(element.getBoundingClientRect());
+        if (contrast(ground, page) < 3) faults.push(`${element.textContent} doesn't look chosen`);
+    }
+
+    // Whatever stands for a thread has its color.
+    for (const mark of inSight("i, .floss")) {
+        const dye = parseInt(getComputedStyle(mark).getPropertyValue("--middling").slice(1), 16);
+        if (!colorsIn(mark.getBoundingClientRect()).includes(dye)) {
+            faults.push(`${mark.parentElement.className} has lost a color`);
+        }
     }
 
     return [...new Set(faults)].join("; ");
@@ -64,7 +83,7 @@ def expect_legible(tab, complaint):
     deadline = time.monotonic() + PATIENCE_SECONDS
     while True:
         png = tab.call("Page.captureScreenshot")["data"]
-        faults = tab.evaluate(f"({FAULTS})(...{json.dumps([png, '[aria-pressed=true]', '.walls i'])})")
+        faults = tab.evaluate(f"({FAULTS})(...{json.dumps([png, CHOSEN])})")
         if faults == "":
             return
         if time.monotonic() > deadline:
@@ -82,17 +101,39 @@ def open_page(browser, scheme):
     return tab
 
 
+def hover(tab, selector):
+    box = json.loads(tab.evaluate(f"JSON.stringify(document.querySelector({selector!r}).getBoundingClientRect())"))
+    tab.call("Input.dispatchMouseEvent", type="mouseMoved", x=box["x"] + 9, y=box["y"] + 9)
+
+
 def main():
     with new_profile() as profile, browser_until_killed(profile) as browser:
         for scheme in ["light", "dark"]:
             tab = open_page(browser, scheme)
-            tab.expect("[aria-pressed=true]", 2, "Cottage and Centimeters aren't chosen")
-            expect_legible(tab, f"On the front, in a {scheme} scheme")
-            tab.press("Turn it over")
-            tab.expect(".residents button", 8, "The residents aren't listed")
+
+            def look(selector, count):
+                """Waits until so many match, and looks with the pointer on the first."""
+                complaint = f"With {selector}, in a {scheme} scheme"
+                tab.expect(selector, count, complaint)
+                hover(tab, selector)
+                expect_legible(tab, complaint)
+
+            look("[aria-pressed=true]", 2)
+            tab.press("Hold to the light", "Unpick", "Inches")
+            look(".toolbar [aria-pressed=true]", 2)
+            tab.press("Windmill", "Turn it over")
+            look(".residents button", 8)
             tab.click(".residents button")
-            tab.expect(".residents [aria-pressed=true] i", 4, "The Garden Tiger wasn't picked")
-            expect_legible(tab, f"On the back, in a {scheme} scheme")
+            look(".residents [aria-pressed=true]", 1)
+            tab.press("Rethread")
+            look("[role=menuitem] i", 5)
+            tab.press("Madder red", "Stitching order")
+            tab.click(".knots button")
+            look(".knots [aria-pressed=true]", 1)
+            tab.click(".order li button")
+            look(".order [aria-pressed=true]", 1)
+            tab.press("Commissions", "Market Day")
+            look(".wish", 1)
             tab.close()
 
 
