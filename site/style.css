@@ -55,3 +55,17 @@ h1, h2, h3 { font-family: var(--font-heading); }
   pointer-events: none;
   will-change: transform;
 }
+
+@media (forced-colors: active) {
+  /* The look stops forcing the colors of what's pressed, so a view's own would mix with the theme's.
+     A knot's button has to let the drawing show through. */
+  [aria-pressed="true"]:not(.knots *) {
+    color: HighlightText !important;
+    background: Highlight !important;
+  }
+
+  [aria-pressed="true"] * { color: inherit !important; }
+
+  /* These say nothing without their thread's color. */
+  .dot, .bobbin { forced-color-adjust: none; color: CanvasText; outline: 1px solid; }
+}

@@ -10,7 +10,7 @@ import time
 from chromium import PATIENCE_SECONDS, Tab, browser_until_killed, new_profile, serve
 
 # A knot's button is empty, and lets the drawing show through.
-CHOSEN = ":is([aria-pressed=true], [aria-selected=true]):not(:empty)"
+CHOSEN = ":is([aria-pressed=true], [aria-selected=true]):not(.knots *)"
 
 # This is given a picture of the window, and returns a line for each fault in it.
 FAULTS = """async (png, chosen) => {
@@ -66,10 +66,12 @@ FAULTS = """async (png, chosen) => {
         if (contrast(ground, page) < 3) faults.push(`${element.textContent} doesn't look chosen`);
     }
 
-    // Whatever stands for a thread has its color.
+    // Whatever stands for a thread has its color, though a bobbin's sheen shades that a little.
     for (const mark of inSight("i, .floss")) {
         const dye = parseInt(getComputedStyle(mark).getPropertyValue("--middling").slice(1), 16);
-        if (!colorsIn(mark.getBoundingClientRect()).includes(dye)) {
+        const slack = mark.matches(".floss") ? 8 : 0;
+        const isDye = color => [0, 8, 16].every(at => Math.abs((color >> at & 255) - (dye >> at & 255)) <= slack);
+        if (!colorsIn(mark.getBoundingClientRect()).some(isDye)) {
             faults.push(`${mark.parentElement.className} has lost a color`);
         }
     }

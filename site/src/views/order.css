@@ -12,3 +12,8 @@ b {
   color: #1a1420;
   background: var(--pale);
 }
+
+/* The grip isn't forced, so it would keep the night's pale color on a light theme's white. */
+@media (forced-colors: active) {
+  .order :global(.sortable-handle) { color: CanvasText; }
+}

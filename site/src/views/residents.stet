@@ -45,7 +45,7 @@ view Entry(home: Home, turn: Int) {
         <small>
           "{home.space.side_count()} sides"
           <span class="walls" role="img" aria-label={dyes.map(dye => dye.name).join(", ")}>
-            for dye in dyes { <i class="dye-{dye.name}"></i> }
+            for dye in dyes { <i class="dot dye-{dye.name}"></i> }
           </span>
         </small>
       </span>

@@ -38,7 +38,7 @@ view Rethread() {
     view label() { <Icon name={icons.route}/>"Rethread" }
     for dye in Dye.all {
       <menus.MenuItem disabled={not rethreading.is_possible(dye)} on.click={begin(dye)}>
-        <i class="dye-{dye.name}"></i>
+        <i class="dot dye-{dye.name}"></i>
         {dye.label}
       </menus.MenuItem>
     }
