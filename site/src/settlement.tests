@@ -117,3 +117,17 @@ test "a space that's both red and blue all the way round gets the later of the t
   tab = open_back("cottage C3 E5 C5 E3 pond B2 F6 F5 B5 B6 F2")
   expect tab.texts(css(".residents li"))[0] == "China-mark 3 sides 4.0 cm²"
 }
+
+test "an area that's near a limit of the moth book is shown on its own side of that limit" {
+  set_time_limit(120s)
+  (plan, kind, area) = each(
+    ("hedge C4 B6 G2 pond C3 B5 F6", "Muslin", "1.1 cm²"),    // It has 1.016 cm².
+    ("hedge B2 G6 G2 F2 pond H5 F1", "Pygmy", "1.0 cm²"),     // It has just 1 cm².
+    ("hedge D1 F7 B2 pond C7 C2 B4", "Pygmy", "1.0 cm²"),     // It has 0.962 cm².
+    ("hedge D7 H4 E2 C8 pond G6 C7", "Muslin", "39.9 cm²"),   // It has 39.977 cm².
+    ("hedge E1 B4 D7 pond B6 F8 D2", "Emperor", "40.0 cm²"),  // It has just 40 cm².
+    ("hedge A3 E8 G6 G3 pond A5 H4", "Emperor", "40.0 cm²"),  // It has 40.029 cm².
+  )
+  residents = open_back(plan).texts(css(".residents li"))
+  expect residents.any(it => it.starts_with("{kind} ") and it.ends_with(" {area}"))
+}
