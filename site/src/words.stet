@@ -4,7 +4,7 @@ import ./rules/moths { motifs_per_moth }
 import ./rules/motifs { Dye }
 import ./rules/plots { Plot }
 import ./rules/sampler { Refusal, Sampler }
-import ./rules/spaces { square_cm }
+import ./rules/species { area_figure }
 import ./rules/threads { Placement, Thread, needed_mm, skein_mm }
 import ./rules/units { Unit }
 
@@ -18,7 +18,7 @@ pub fn length(mm: Int, unit: Unit) -> Text { figure(unit.nearest(mm), unit) }
 pub fn left_on(thread: Thread, unit: Unit) -> Text { figure(unit.left_on(thread), unit) }
 
 pub fn area(size: Int) -> Text {
-  tenths = (size * 10 + square_cm / 2) / square_cm
+  tenths = area_figure(size)
   if tenths == 0 { "a sliver" } else { "{tenths / 10}.{tenths % 10} cm²" }
 }
 

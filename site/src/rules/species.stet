@@ -49,6 +49,21 @@ pub fn Species.living_in(space: Space) -> Species {
   if space.area >= 40 * square_cm { :emperor } else { :muslin }
 }
 
+// The figure that's shown for a space's area, in tenths of a square centimeter.
+pub fn area_figure(area: Int) -> Int {
+  spec tenth = square_cm / 10
+  claim (result * tenth - area).abs() < tenth
+
+  // Someone who goes by the figure expects the same kinds as the true area suits.
+  claim every kind: Species, space: Space {
+    if space.area == area {
+      is_haunt_of(kind, space) == is_haunt_of(kind, Space { ..space, area: result * tenth })
+    }
+  }
+
+  (area * 10 + square_cm / 2).floor_div(square_cm)
+}
+
 table fond_of(dye: Dye) -> Species {
   :red   => :cinnabar
   :blue  => :china_mark
