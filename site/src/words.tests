@@ -6,6 +6,20 @@ test area {
   995_000_000 => "10.0 cm²"
 }
 
+test "every area that the hoop has room for reads as on a calculator, but for two roundings" {
+  for hundredths in 5..20_000 {
+    // It's a hair over that many hundredths, so that it's never a tie.
+    size = hundredths * 1_000_000 + 1
+    expected = match hundredths {
+      100..=104 => "1.1"
+      3995..=3999 => "39.9"
+      else => (F64(size) / 1.0e8).to_fixed(1)
+    }
+
+    expect area(size) == "{expected} cm²"
+  }
+}
+
 test "a list of knots has commas, and then an and" {
   expect clutter(2, ["E4", "C4", "D5"].map(name => plot(name)))
     == "The ringed knots at E4, C4 and D5 keep moths out of 2 dark spaces."

@@ -61,7 +61,8 @@ pub fn area_figure(area: Int) -> Int {
     }
   }
 
-  (area * 10 + square_cm / 2).floor_div(square_cm)
+  nearest = (area * 10 + square_cm / 2).floor_div(square_cm)
+  if square_cm < area < 40 * square_cm { nearest.clamp(11, 399) } else { nearest }
 }
 
 table fond_of(dye: Dye) -> Species {
