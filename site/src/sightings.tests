@@ -58,3 +58,14 @@ test "the book says that a later kind wins, even once it's full" {
     "If a space suits several kinds, the later one in this book wins.",
   )
 }
+
+test "a moth that only settles in a stage of a replay goes in the book" {
+  set_time_limit(120s)
+  tab = open_back("cottage C3 E5 C5 E3 pond A3 A4 A5 A6 wheat D8 E8 hedge D5 D2")
+  wait(2s)
+  expect tab.is_visible("New in your moth book: Muslin")
+  tab.click("Replay")
+  wait(10s)
+  tab.click("Turn it over")
+  expect tab.texts(css(".seen b")) == ["Muslin", "Cinnabar"]
+}
