@@ -15,7 +15,7 @@ fn withdraw(text: Str) { @showing.retain(it => it.text != text) }
 // Call this after each save of a slot, in place of Stet's notice, which doesn't come back once it's
 // dismissed. A slot is saved whole, so a save that works makes up for those that didn't.
 pub fn report_save(subject: Str, has_failed: Bool) {
-  text = "This browser has no room to save {subject}, so your changes only last until you leave."
+  text = "This browser has no room to save {subject}. What's unsaved only lasts until you leave."
   if has_failed { show(text) } else { withdraw(text) }
 }
 
