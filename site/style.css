@@ -57,7 +57,7 @@ h1, h2, h3 { font-family: var(--font-heading); }
 }
 
 @media (forced-colors: active) {
-  /* The look stops forcing the colors of what's pressed, so a view's own would mix with the theme's.
+  /* The look doesn't force the colors of what's pressed, so ours would mix with the theme's.
      A knot's button has to let the drawing show through. */
   [aria-pressed="true"]:not(.knots *) {
     color: HighlightText !important;

@@ -21,7 +21,8 @@ FAULTS = """async (png, chosen) => {
 
     // The colors in a box, with the commonest first.
     const colorsIn = ({ x, y, width, height }) => {
-        const { data } = pen.getImageData(...[x, y, width, height].map(it => it * devicePixelRatio));
+        const pixels = [x, y, width, height].map(it => it * devicePixelRatio);
+        const { data } = pen.getImageData(...pixels);
         const counts = new Map();
         for (let at = 0; at < data.length; at += 4) {
             const color = data[at] << 16 | data[at + 1] << 8 | data[at + 2];
@@ -43,9 +44,10 @@ FAULTS = """async (png, chosen) => {
     // What's hidden, scrolled away or under a menu is left out.
     const isInSight = (element, { left, right, top, bottom } = element.getBoundingClientRect()) => {
         const points = [left + 3, right - 3].flatMap(x => [[x, top + 3], [x, bottom - 3]]);
-        return right - left > 6 && points.every(it => element.contains(document.elementFromPoint(...it)));
+        const found = points.map(point => document.elementFromPoint(...point));
+        return right - left > 6 && found.every(it => element.contains(it));
     };
-    const inSight = selector => [...document.querySelectorAll(selector)].filter(it => isInSight(it));
+    const inSight = query => [...document.querySelectorAll(query)].filter(it => isInSight(it));
 
     const faults = [];
     const texts = document.createTreeWalker(document.querySelector("main"), NodeFilter.SHOW_TEXT);
@@ -70,7 +72,9 @@ FAULTS = """async (png, chosen) => {
     for (const mark of inSight("i, .floss")) {
         const dye = parseInt(getComputedStyle(mark).getPropertyValue("--middling").slice(1), 16);
         const slack = mark.matches(".floss") ? 8 : 0;
-        const isDye = color => [0, 8, 16].every(at => Math.abs((color >> at & 255) - (dye >> at & 255)) <= slack);
+        const isDye = color => [0, 8, 16].every(shift => {
+            return Math.abs((color >> shift & 255) - (dye >> shift & 255)) <= slack;
+        });
         if (!colorsIn(mark.getBoundingClientRect()).some(isDye)) {
             faults.push(`${mark.parentElement.className} has lost a color`);
         }
@@ -94,17 +98,23 @@ def expect_legible(tab, complaint):
 
 def open_page(browser, scheme):
     tab = Tab(browser, serve())
-    media = {"forced-colors": "active", "prefers-color-scheme": scheme, "prefers-reduced-motion": "reduce"}
-    tab.call("Emulation.setEmulatedMedia", features=[{"name": k, "value": v} for k, v in media.items()])
+    features = [
+        {"name": "forced-colors", "value": "active"},
+        {"name": "prefers-color-scheme", "value": scheme},
+        {"name": "prefers-reduced-motion", "value": "reduce"},
+    ]
+    tab.call("Emulation.setEmulatedMedia", features=features)
 
     # The window has room for every list, and its pixels are fine enough to show a letter's color.
-    tab.call("Emulation.setDeviceMetricsOverride", width=1100, height=1000, deviceScaleFactor=2, mobile=False)
+    window = {"width": 1100, "height": 1000, "deviceScaleFactor": 2, "mobile": False}
+    tab.call("Emulation.setDeviceMetricsOverride", **window)
     tab.expect(".motif", 24, "The example didn't load")
     return tab
 
 
 def hover(tab, selector):
-    box = json.loads(tab.evaluate(f"JSON.stringify(document.querySelector({selector!r}).getBoundingClientRect())"))
+    element = f"document.querySelector({json.dumps(selector)})"
+    box = json.loads(tab.evaluate(f"JSON.stringify({element}.getBoundingClientRect())"))
     tab.call("Input.dispatchMouseEvent", type="mouseMoved", x=box["x"] + 9, y=box["y"] + 9)
 
 

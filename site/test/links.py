@@ -70,11 +70,11 @@ def slow_disk(browser, address):
     """Keeps all of the site's IndexedDB busy, from a tab that doesn't run the page."""
     tab = Tab(browser, f"{address}icon.svg")
     tab.expect("svg", 1, "The icon didn't load")
-    tab.evaluate("""indexedDB.databases().then(all => Promise.all(all.map(it => new Promise(held => {
+    tab.evaluate("""indexedDB.databases().then(all => Promise.all(all.map(it => new Promise(ok => {
         indexedDB.open(it.name).onsuccess = ({ target: { result: database } }) => {
             const names = database.objectStoreNames;
             const store = database.transaction(names, "readwrite").objectStore(names[0]);
-            const hold = () => store.count().onsuccess = () => { held(); hold(); };
+            const hold = () => store.count().onsuccess = () => { ok(); hold(); };
             hold();
         };
     }))))""")
@@ -115,8 +115,8 @@ def open_link(browser, case):
     # The page goes by the newest village, as it would have without the crash.
     is_at_stake = case.newest() not in ["", case.shared]
     if is_at_stake:
-        asks = "document.querySelector('dialog[open]')?.innerText.includes('Open the shared village?')"
-        tab.expect_value(asks, True, f"The page didn't ask, in {case}")
+        question = "document.querySelector('dialog[open]')?.innerText.split('\\n')[0]"
+        tab.expect_value(question, "Open the shared village?", f"The page didn't ask, in {case}")
         tab.press(case.answer)
     tab.expect_value("location.search", "", f"The link was never settled, in {case}")
 

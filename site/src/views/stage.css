@@ -41,12 +41,19 @@
 
 /* Where the stage has to fit the screen, the hoop takes what room its message and buttons leave. */
 @media (width < 68rem) and (orientation: landscape) {
-  .stand { container-type: size; display: grid; place-content: center; aspect-ratio: 1; min-height: 0; }
+  .stand {
+    container-type: size;
+    display: grid;
+    place-content: center;
+    aspect-ratio: 1;
+    min-height: 0;
+  }
+
   .hoop { width: 100cqmin; }
   .remark { flex: none; }
 }
 
-/* A phone that's held sideways has room for three lines, so a long message doesn't move the knots. */
+/* On a phone, the message has room for three lines, so that a long one doesn't move the knots. */
 @media (width < 68rem) and (height < 32rem) and (aspect-ratio > 3 / 2) {
   .stand { grid-area: stand; aspect-ratio: auto; }
   .remark { grid-area: remark; margin-bottom: 0; font-size: 0.9rem; line-height: 1rem; }

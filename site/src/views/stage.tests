@@ -46,7 +46,7 @@ test "on a phone that's held sideways, the hoop, its message and its buttons sta
 // This is the most knots that a skein allows, so its route makes the longest message.
 const winding = "B2 C2 D2 E2 F2 G2 G3 F3 E3 D3 C3 B3 B4 C4 D4 E4 F4 G4 G5 F5 E5 D5 C5 B5"
 
-test "on a phone or a tablet of any size, held sideways, they stay in view with the longest message" {
+test "on any phone or tablet that's held sideways, they stay in view with the longest message" {
   set_time_limit(5m)
   tab = open_phone(844, 390)
   tab.store(:unsent, "village", "hedge {winding}")
