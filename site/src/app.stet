@@ -4,15 +4,15 @@ import widgets/shortcuts
 import widgets/toasts
 import widgets/tooltips
 import ./bests
-import ./orders
 import ./cloth
 import ./commands
 import ./earlier
 import ./hoop
 import ./measure
-import ./sightings
+import ./orders
 import ./rules/restitching { is_next_step }
 import ./sharing { BrowserCopier, Copier }
+import ./sightings
 import ./views/errands { Errands }
 import ./views/moth_book { MothBook }
 import ./views/notes { BackNotes }
