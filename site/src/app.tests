@@ -1,5 +1,5 @@
 import test_tabs { css, open_tab, role }
-import ./visits
+import ./page_helpers { open_village, plan_in, remark }
 
 with test_tabs
 
@@ -14,7 +14,7 @@ test "a fresh cloth asks first, unless the village is only the example" {
   tab = open_tab("/")
   for step in ["Unpick", "Fresh cloth", "C3, bare", "Fresh cloth", "Cancel"] { tab.click(step) }
 
-  expect visits.plan_in(tab) == "cottage C3"
+  expect plan_in(tab) == "cottage C3"
   tab.click("Fresh cloth")
   tab.click("Unpick it all")
   tab.reload()
@@ -58,7 +58,7 @@ test "on a phone, the page fits and a finger can stitch" {
   tab.visit("/")
   for step in ["Fresh cloth", "Pond", "A4, bare", "H5, bare"] { tab.tap(step) }
 
-  expect visits.plan_in(tab) == "pond A4 H5" and visits.remark(tab) == "Pond at H5 is stitched."
+  expect plan_in(tab) == "pond A4 H5" and remark(tab) == "Pond at H5 is stitched."
   expect not tab.overflows_horizontally(css("html"))
   tab.tap("Turn it over")
   expect not tab.overflows_horizontally(css("html"))
@@ -78,12 +78,12 @@ test "a village and a moth book that an earlier version saved are carried on" {
 
   test_tabs.wait(2s)
   tab.reload()
-  expect visits.plan_in(tab) == "cottage C3 E5 C5 E3"
+  expect plan_in(tab) == "cottage C3 E5 C5 E3"
   expect tab.texts(css(".seen b")) == ["Emperor", "Cinnabar"]
 }
 
 test "a question only promises Undo for as long as Undo will bring the village back" {
-  tab = visits.open_village("pond D4 D5")
+  tab = open_village("pond D4 D5")
   other = open_tab("/")
   answer = each("Unpick it all", "Open it")
   if answer == "Open it" { tab.visit("/?village=tree-C3") } else { tab.click("Fresh cloth") }

@@ -1,6 +1,6 @@
 import random
 import test_tabs { BrowserTab, css, open_tab, wait }
-import ./visits { open_commission, open_village, rethread, route_in }
+import ./page_helpers { earlier_in, open_commission, open_village, plan_in, rethread, route_in }
 
 with test_tabs
 
@@ -209,8 +209,8 @@ test "whatever two tabs do in turn, the best is the first of the shortest, and m
       == if expected is some((route, _)) { ["cottage {route}"] } else { [] }
     expect route_in(tabs[0], :red) == route_in(tabs[1], :red)
       and standing(tabs[0]) == standing(tabs[1])
-    expect visits.plan_in(tab) == "pond D4"
+    expect plan_in(tab) == "pond D4"
   }
 
-  expect standing(tabs[0]).starts_with("Best 49 cm") and visits.earlier_in(tabs[0]) == ["tree C3"]
+  expect standing(tabs[0]).starts_with("Best 49 cm") and earlier_in(tabs[0]) == ["tree C3"]
 }

@@ -1,5 +1,5 @@
 import test_tabs { TabStorageArea, css, open_tab, role, wait }
-import ./visits { open_village }
+import ./page_helpers { open_village }
 
 with test_tabs
 

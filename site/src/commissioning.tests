@@ -1,6 +1,6 @@
 import test_tabs { css, open_tab, role, wait }
-import ./visits {
-  earlier_in, open_back, open_village, plan_in, rethread, route_in, open_commission,
+import ./page_helpers {
+  earlier_in, open_back, open_commission, open_village, plan_in, remark, rethread, route_in,
 }
 
 with test_tabs
@@ -69,7 +69,7 @@ test "in a commission, no click or key stitches, unpicks or touches an earlier v
   }
 
   expect tab.count(css(".motif")) == 5 and tab.count(css(".preview")) == 0
-  expect visits.remark(tab).starts_with("A commission can't be stitched or unpicked.")
+  expect remark(tab).starts_with("A commission can't be stitched or unpicked.")
   tab.click("Earlier villages")
   expect tab.is_disabled("Put back") and tab.is_disabled("Discard")
   expect plan_in(tab) == "pond D4" and tab.stored_keys(:unsent).all(it => not it.contains("lodger"))

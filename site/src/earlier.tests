@@ -1,7 +1,7 @@
 import random
 import test_tabs { BrowserTab, css, open_tab, role }
+import ./page_helpers { attributes, earlier_in, in_entry, open_village, plan_in, put_back, skein }
 import ./rules/plots
-import ./visits { attributes, earlier_in, in_entry, open_village, plan_in, put_back, skein }
 
 with test_tabs
 

@@ -1,13 +1,13 @@
 // Reads the moths and their homes back from the page, since no claim says what a view draws.
 import test_tabs { BrowserTab, css }
 import ./art/paths { Spot }
+import ./page_helpers { attributes, open_back }
 import ./rules/helpers { scattered }
 import ./rules/plans
 import ./rules/plots { Plot }
 import ./rules/slices { walled_in }
 import ./rules/spaces
 import ./rules/species { Species }
-import ./visits { attributes, open_back }
 
 with test_tabs
 

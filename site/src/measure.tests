@@ -1,5 +1,5 @@
 import test_tabs { BrowserTab, css, open_tab, role, wait }
-import ./visits {
+import ./page_helpers {
   knot, open_back, open_commission, open_village, plan_in, remark, rethread, route_in, skein,
 }
 

@@ -1,5 +1,5 @@
 import test_tabs { css, open_tab }
-import ./visits { knot, open_village, rethread, route_in, open_commission }
+import ./page_helpers { knot, open_commission, open_village, rethread, route_in }
 
 with test_tabs
 

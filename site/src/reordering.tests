@@ -1,7 +1,7 @@
 import test_tabs { BrowserTab, css }
+import ./page_helpers { open_back, plan_in, remark, skein }
 import ./rules/helpers { scattered }
 import ./rules/plans
-import ./visits { open_back, plan_in, remark, skein }
 
 with test_tabs
 

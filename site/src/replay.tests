@@ -1,5 +1,5 @@
 import test_tabs { css, wait }
-import ./visits { open_back, plan_in }
+import ./page_helpers { open_back, plan_in }
 
 with test_tabs
 

@@ -1,7 +1,7 @@
 import test_tabs { BrowserTab, css, open_tab, role, wait }
+import ./page_helpers { knot, open_back, plan_in, remark, rethread, skein }
 import ./rules/helpers { scattered }
 import ./rules/plans
-import ./visits { knot, open_back, plan_in, remark, rethread, skein }
 
 with test_tabs
 

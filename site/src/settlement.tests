@@ -1,5 +1,5 @@
 import test_tabs { BrowserTab, css, wait }
-import ./visits { attributes, open_back, open_village, remark }
+import ./page_helpers { attributes, open_back, open_village, remark }
 
 with test_tabs
 

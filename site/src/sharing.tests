@@ -1,7 +1,7 @@
 import test_tabs { css, open_tab, role }
+import ./page_helpers { open_village, plan_in }
 import ./rules/helpers { scattered }
 import ./rules/plans
-import ./visits { open_village, plan_in }
 
 with test_tabs
 

@@ -1,6 +1,6 @@
 import test_tabs { css, wait }
+import ./page_helpers { open_back, open_village }
 import ./rules/species { Species }
-import ./visits { open_back, open_village }
 
 with test_tabs
 

@@ -1,12 +1,12 @@
 // Compares the five skeins on the page with a plain model, which shares no sums with the rules.
 import random
 import test_tabs { BrowserTab, css, open_tab }
+import ./page_helpers { open_village, plan_in, skein }
 import ./rules/helpers { scattered }
 import ./rules/motifs { Dye, Motif }
 import ./rules/plans
 import ./rules/plots
 import ./rules/threads { Placement }
-import ./visits { open_village, plan_in, skein }
 
 with test_tabs
 

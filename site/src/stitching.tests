@@ -1,6 +1,6 @@
 import test_tabs { css, open_tab, role }
+import ./page_helpers { open_village, plan_in, remark, skein }
 import ./rules/helpers { planned }
-import ./visits { open_village, plan_in, remark, skein }
 
 with test_tabs
 

@@ -1,11 +1,11 @@
 // Reads the threads back from the page, since no claim says what a view draws.
 import test_tabs { BrowserTab, css }
+import ./page_helpers { attributes, open_back, open_village }
 import ./rules/helpers { scattered, stitched }
 import ./rules/motifs { Dye }
 import ./rules/plans
 import ./rules/plots { Plot }
 import ./rules/threads { Placement }
-import ./visits { attributes, open_back, open_village }
 
 with test_tabs
 

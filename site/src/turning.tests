@@ -1,5 +1,5 @@
 import test_tabs { css, role, wait }
-import ./visits { open_village, plan_in }
+import ./page_helpers { open_village, plan_in }
 
 with test_tabs
 

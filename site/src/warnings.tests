@@ -1,5 +1,5 @@
 import test_tabs { BrowserTab, css, wait }
-import ./visits { open_commission, open_village, rethread, route_in }
+import ./page_helpers { open_commission, open_village, plan_in, put_back, rethread, route_in }
 
 with test_tabs
 
@@ -54,7 +54,7 @@ test "a stitch that there's no room for is reported after a dismissal, until a l
   expect warnings_in(tab).size == 1
   tab.set_storage_full(false)
   tab.click("F3, bare")
-  expect warnings_in(tab) == [] and visits.plan_in(tab) == "pond D4 cottage C3 E3 F3"
+  expect warnings_in(tab) == [] and plan_in(tab) == "pond D4 cottage C3 E3 F3"
 }
 
 // Each way of changing something that's saved, and the words of a warning that covers it.
@@ -81,7 +81,7 @@ fn make(tab: BrowserTab, change: Change, round: Int) {
     :undo | :undo_order => tab.click("Undo")
     :fresh_cloth => for step in ["Fresh cloth", "Unpick it all"] { tab.click(step) }
     :put_back => {
-      visits.put_back(tab, 0)
+      put_back(tab, 0)
       tab.click("Back to the hoop")
     }
     :order => {

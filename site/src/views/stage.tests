@@ -1,5 +1,5 @@
 import test_tabs { BrowserTab, css, role }
-import ../visits { knot, open_commission }
+import ../page_helpers { knot, open_commission }
 
 with test_tabs
 

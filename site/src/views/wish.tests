@@ -1,5 +1,5 @@
 import test_tabs { BrowserTab, css, role, wait }
-import ../visits { knot, open_commission, open_village, rethread, route_in }
+import ../page_helpers { knot, open_commission, open_village, rethread, route_in }
 
 with test_tabs
 
