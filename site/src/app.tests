@@ -1,5 +1,5 @@
 import test_tabs { css, open_tab, role }
-import ./page_helpers { open_village, plan_in, remark }
+import ./page_helpers { open_phone, open_village, plan_in, remark }
 
 with test_tabs
 
@@ -52,10 +52,7 @@ test "the columns are lettered and the rows numbered" {
 }
 
 test "on a phone, the page fits and a finger can stitch" {
-  tab = test_tabs.open_blank_tab()
-  tab.add_touch_screen()
-  tab.resize(360, 740)
-  tab.visit("/")
+  tab = open_phone()
   for step in ["Fresh cloth", "Pond", "A4, bare", "H5, bare"] { tab.tap(step) }
 
   expect plan_in(tab) == "pond A4 H5" and remark(tab) == "Pond at H5 is stitched."

@@ -1,6 +1,8 @@
 import random
 import test_tabs { BrowserTab, css, open_tab, wait }
-import ./page_helpers { earlier_in, open_commission, open_village, plan_in, rethread, route_in }
+import ./page_helpers {
+  earlier_in, hand_over_saves, open_commission, open_village, plan_in, rethread, route_in,
+}
 
 with test_tabs
 
@@ -105,12 +107,7 @@ test "a tab that slept through a rosette doesn't replace it with a longer order"
   first = open_tab("/", browser: "awake")
   open_commission(first, "The Lodger")
   rethread(first, :red, shortest)
-
-  // A test's tabs never sleep, so this one is handed the other's saves without hearing of them.
-  for key in first.stored_keys(:unsent) {
-    asleep.store(:unsent, key, first.stored(:unsent, key), is_heard: false)
-  }
-
+  hand_over_saves(first, asleep)
   rethread(asleep, :red, "C3 F3 F5 C5 D3")
   expect standing(asleep) == rosette and praise(asleep) == []
   asleep.reload()
@@ -174,7 +171,7 @@ test "a best that there's no room for erases nothing, and is saved once there's 
   expect standings(tab)[0] == rosette
 }
 
-// The ticket's routes for The Lodger, each with its length if it meets the wish.
+// Some routes for The Lodger, each with its length if it meets the wish.
 const routes: List<(Text, Int?)> = [
   ("C3 D3 F3 F5 C5", none),
   ("C3 F3 D3 C5 F5", none),

@@ -1,6 +1,7 @@
 import test_tabs { css, open_tab, role, wait }
 import ./page_helpers {
-  earlier_in, open_back, open_commission, open_village, plan_in, remark, rethread, route_in,
+  copy_query, earlier_in, open_back, open_commission, open_village, plan_in, remark, rethread,
+  route_in,
 }
 
 with test_tabs
@@ -32,8 +33,7 @@ test "a commission is shared as an ordinary village, and mine comes back with it
   open_commission(tab, "The Lodger")
   expect tab.count(css(".turned")) == 1 and tab.is_disabled("Undo") and tab.is_disabled("Redo")
   rethread(tab, :red, "F3 F5 C3 D3 C5")
-  tab.click("Copy link")
-  query = tab.copied()?.cut('?').1 else panic("no link was copied")
+  query = copy_query(tab)
   tab.click("Back to my village")
   wait(1s)
   expect tab.is_visible("D5, pond") and plan_in(tab) == "pond D4 D5" and earlier_in(tab) == []

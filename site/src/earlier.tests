@@ -1,6 +1,9 @@
 import random
 import test_tabs { BrowserTab, css, open_tab, role }
-import ./page_helpers { attributes, earlier_in, in_entry, open_village, plan_in, put_back, skein }
+import ./page_helpers {
+  attributes, earlier_in, hand_over_saves, in_entry, open_phone, open_village, plan_in, put_back,
+  skein,
+}
 import ./rules/plots
 
 with test_tabs
@@ -89,11 +92,7 @@ test "a tab that slept keeps the village that it missed, and the list that it mi
   unpick_all(first)
   for step in ["Tree", "C3, bare"] { first.click(step) }
 
-  // A test's tabs never sleep, so this one is handed the other's saves without hearing of them.
-  for key in first.stored_keys(:unsent) {
-    asleep.store(:unsent, key, first.stored(:unsent, key), is_heard: false)
-  }
-
+  hand_over_saves(first, asleep)
   unpick_all(asleep)
   expect earlier_in(asleep) == ["tree C3", "pond D4"]
 }
@@ -244,10 +243,7 @@ test "the oldest of a long list can be reached by the Tab key, or by scrolling" 
 
 test "the list fits a phone, and works by touch" {
   set_time_limit(120s)
-  tab = test_tabs.open_blank_tab()
-  tab.add_touch_screen()
-  tab.resize(360, 740)
-  tab.visit("/")
+  tab = open_phone()
   for step in ["D1, bare", "Fresh cloth", "Unpick it all", "Earlier villages"] { tab.tap(step) }
 
   expect not tab.overflows_horizontally(role(:dialog))
@@ -257,7 +253,7 @@ test "the list fits a phone, and works by touch" {
   expect tab.count(css(".motif")) == 25 and tab.count(css(".earlier li")) == 0
 }
 
-// A plain model of the hoop and the list, from the ticket's words.
+// A plain model of the hoop and the list, which shares no code with the page.
 data Model { hoop: Text = "", listed: List<Text> = [] }
 
 fn Model.replace(edit self, next: Text) {

@@ -1,7 +1,7 @@
 // Reads the moths and their homes back from the page, since no claim says what a view draws.
 import test_tabs { BrowserTab, css }
 import ./art/paths { Spot }
-import ./page_helpers { attributes, open_back }
+import ./page_helpers { attributes, middle_of, open_back }
 import ./rules/helpers { scattered }
 import ./rules/plans
 import ./rules/plots { Plot }
@@ -106,7 +106,7 @@ test "the knots that are marked and named are just those that slicing finds wall
   knots = walled_in(sampler)
   names = knots.map(plot => plot.name())
   expect attributes(tab, ".intruder", "transform")
-    == knots.map(plot => "translate({plot.column * 110 - 385},{plot.row * 110 - 385})")
+    == knots.map(plot => "translate({middle_of(plot)})")
   expect tab.texts(css(".intruder")) == names
   note = tab.texts(css(".footnotes")).join("").replace(",", "")
   expect note.words().list().filter(word => Plot.named(word) is not none).join(" ")

@@ -1,6 +1,7 @@
 import test_tabs { BrowserTab, css, open_tab, role, wait }
 import ./page_helpers {
-  knot, open_back, open_commission, open_village, plan_in, remark, rethread, route_in, skein,
+  copy_query, knot, open_back, open_commission, open_phone, open_village, plan_in, remark, rethread,
+  route_in, skein,
 }
 
 with test_tabs
@@ -133,8 +134,7 @@ test "tabs share the choice, a link doesn't carry it, and nonsense means centime
     expect skein(tab, "red") == in_inches and chosen_in(tab) == ["Inches"]
   }
 
-  first.click("Copy link")
-  query = first.copied()?.cut('?').1 else panic("no link was copied")
+  query = copy_query(first)
   expect skein(open_tab("/?{query}", browser: "friend"), "red") == in_centimeters
   first.store(:unsent, "unit", each("nonsense", `"furlongs"`, ""), is_heard: false)
   first.reload()
@@ -189,10 +189,7 @@ test "switching in either tab leaves the saves, the moths, the route and Undo as
 
 test "a finger or the keyboard can switch on a phone's front and back, and in a commission" {
   set_time_limit(120s)
-  tab = test_tabs.open_blank_tab()
-  tab.add_touch_screen()
-  tab.resize(360, 740)
-  tab.visit("/")
+  tab = open_phone()
   for steps in ["Pond", "Turn it over", "Commissions,Market Day"] {
     for step in steps.split(',') { tab.tap(step) }
 

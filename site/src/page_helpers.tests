@@ -1,7 +1,7 @@
 // Helpers for the page's tests.
-import test_tabs { BrowserTab, css, open_tab, role, wait }
+import test_tabs { BrowserTab, css, open_blank_tab, open_tab, role, wait }
 import ./rules/motifs { Dye }
-import ./rules/plots
+import ./rules/plots { Plot }
 
 // Opens the page with this plan already in the hoop.
 pub fn open_village(plan: Str) -> BrowserTab {
@@ -17,6 +17,34 @@ pub fn open_back(plan: Str) -> BrowserTab {
   wait(1s)
   tab
 }
+
+// Opens the page on a touch screen, which is an upright phone's unless it's given another size.
+pub fn open_phone(width: Int = 360, height: Int = 740) -> BrowserTab {
+  tab = open_blank_tab()
+  tab.add_touch_screen()
+  tab.resize(width, height)
+  tab.visit("/")
+  tab
+}
+
+// A test's tabs never sleep. So the one that's awake is in another browser, and this hands its
+// saves to the one that's asleep, which doesn't hear of them.
+pub fn hand_over_saves(awake: BrowserTab, asleep: BrowserTab) {
+  for key in awake.stored_keys(:unsent) {
+    asleep.store(:unsent, key, awake.stored(:unsent, key), is_heard: false)
+  }
+}
+
+// Chooses Copy link, and returns what comes after the link's "?".
+pub fn copy_query(tab: BrowserTab) -> Text {
+  tab.click("Copy link")
+  link = tab.copied() else panic("nothing was copied")
+  link.cut('?').1 else panic("the link has no query")
+}
+
+// Plots are drawn 110 units apart, around the middle of the hoop. This shares no sums with the
+// page.
+pub fn middle_of(plot: Plot) -> Text { "{plot.column * 110 - 385},{plot.row * 110 - 385}" }
 
 pub fn plan_in(tab: BrowserTab) -> Text? { tab.stored(:unsent, "village") }
 
@@ -78,7 +106,7 @@ pub fn route_in(tab: BrowserTab, dye: Dye) -> Text {
   points.words()
     .list()
     .map(point => {
-      plot = plots.all.first_where(it => "{it.column * 110 - 385},{it.row * 110 - 385}" == point)
+      plot = plots.all.first_where(it => middle_of(it) == point)
       (plot else panic("that isn't a plot")).name()
     })
     .join(" ")

@@ -1,5 +1,5 @@
 import test_tabs { css, open_tab, role }
-import ./page_helpers { open_village, plan_in }
+import ./page_helpers { copy_query, open_village, plan_in }
 import ./rules/helpers { scattered }
 import ./rules/plans
 
@@ -7,9 +7,7 @@ with test_tabs
 
 test "a copied link gives a friend the same village, in the same order" {
   tab = open_village("cottage E3 pond D4 cottage C3")
-  tab.click("Copy link")
-  link = tab.copied() else panic("nothing was copied")
-  query = link.cut('?').1 else panic("the link has no query")
+  query = copy_query(tab)
   friend = open_tab("/?{query}", browser: "friend")
   friend.click("F3, bare")
   friend.reload()
@@ -38,8 +36,7 @@ test "an older link that was cut short before a plot changes nothing" {
 
 test "a link that has lost its last motif isn't opened as a smaller village" {
   tab = open_village("cottage C3 E5 C5 E3")
-  tab.click("Copy link")
-  query = tab.copied()?.cut('?').1 else panic("no link was copied")
+  query = copy_query(tab)
   friend = open_tab("/?{query.cut_last('-').0}", browser: "friend")
   expect plan_in(friend) is none and friend.has_text(css(".toast"), "That link is frayed")
 }
@@ -48,8 +45,7 @@ test "a copied link opens its own village, and if it's cut anywhere it opens non
   set_time_limit(5m)
   plan = plans.write(scattered(u64(each(0..2)), 4))
   tab = open_village(plan)
-  tab.click("Copy link")
-  query = tab.copied()?.cut('?').1 else panic("no link was copied")
+  query = copy_query(tab)
   tab.store(:unsent, "village", "")
   for size in 0..=query.size {
     tab.visit("/?{query.first_bytes(size)}")

@@ -1,16 +1,12 @@
 // Reads the threads back from the page, since no claim says what a view draws.
 import test_tabs { BrowserTab, css }
-import ./page_helpers { attributes, open_back, open_village }
+import ./page_helpers { attributes, middle_of, open_back, open_village }
 import ./rules/helpers { scattered, stitched }
 import ./rules/motifs { Dye }
 import ./rules/plans
-import ./rules/plots { Plot }
 import ./rules/threads { Placement }
 
 with test_tabs
-
-// Plots are drawn 110 units apart, around the middle of the hoop.
-fn middle_of(plot: Plot) -> Text { "{plot.column * 110 - 385},{plot.row * 110 - 385}" }
 
 fn expect_threads(tab: BrowserTab, face: Str, placements: [Placement]) {
   var routes = List<Text>()

@@ -1,15 +1,7 @@
 import test_tabs { BrowserTab, css, role }
-import ../page_helpers { knot, open_commission }
+import ../page_helpers { knot, open_commission, open_phone }
 
 with test_tabs
-
-fn open_phone(width: Int, height: Int) -> BrowserTab {
-  tab = test_tabs.open_blank_tab()
-  tab.add_touch_screen()
-  tab.resize(width, height)
-  tab.visit("/")
-  tab
-}
 
 // The hoop with its clasp, its message, and each button and knot are whole and on the screen.
 fn expect_in_view(tab: BrowserTab, width: Int, height: Int) {
@@ -30,7 +22,7 @@ fn expect_in_view_throughout(tab: BrowserTab, width: Int, height: Int) {
 test "on a phone that's held sideways, the hoop, its message and its buttons stay in view" {
   set_time_limit(120s)
   (width, height) = each((844, 390), (740, 360))
-  tab = open_phone(width, height)
+  tab = open_phone(width: width, height: height)
   expect_in_view_throughout(tab, width, height)
   for step in ["Turn it over", "Stitching order"] { tab.tap(step) }
 
@@ -48,7 +40,7 @@ const winding = "B2 C2 D2 E2 F2 G2 G3 F3 E3 D3 C3 B3 B4 C4 D4 E4 F4 G4 G5 F5 E5 
 
 test "on any phone or tablet that's held sideways, they stay in view with the longest message" {
   set_time_limit(5m)
-  tab = open_phone(844, 390)
+  tab = open_phone(width: 844, height: 390)
   tab.store(:unsent, "village", "hedge {winding}")
   if each(false, true) {
     for step in ["Turn it over", "Rethread", role(:menuitem, "Nettle green")] { tab.tap(step) }

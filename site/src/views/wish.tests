@@ -1,5 +1,6 @@
 import test_tabs { BrowserTab, css, role, wait }
-import ../page_helpers { knot, open_commission, open_village, rethread, route_in }
+import ../page_helpers { knot, open_commission, open_phone, open_village, rethread, route_in }
+import ../rules/motifs { Dye }
 
 with test_tabs
 
@@ -38,31 +39,6 @@ test "a stage of a replay never meets a wish" {
   expect tab.texts(css(".standing")) == ["Not met yet"] and tab.count(css(".toast")) == 0
 }
 
-test "on a phone, a finger can rethread with the wish and the whole hoop in view" {
-  set_time_limit(120s)
-  tab = test_tabs.open_blank_tab()
-  tab.add_touch_screen()
-  tab.resize(360, 740)
-  tab.visit("/")
-  for step in ["Commissions", "No Vacancies"] { tab.tap(step) }
-
-  wait(1s)
-  tab.scroll_by(css("html"), 0.0, each(0.0, 450.0))
-  for step in ["Rethread", role(:menuitem, "Walnut brown"), knot("C4"), "Take back"] {
-    tab.tap(step)
-  }
-
-  for plot in "B4 C4 D4 F5 F2".words() {
-    for box in tab.bounding_boxes(css(".wish, .stand, .remark, .toolbar")) {
-      expect box.y >= 0.0 and box.y + box.height <= 740.0
-    }
-
-    tab.tap(knot(plot))
-  }
-
-  expect route_in(tab, :brown) == "B4 C4 D4 F5 F2" and not tab.overflows_horizontally(css("html"))
-}
-
 test "each kind in a wish has the moth book's words, on either side of the hoop" {
   set_time_limit(120s)
   tab = test_tabs.open_tab("/")
@@ -78,19 +54,31 @@ test "each kind in a wish has the moth book's words, on either side of the hoop"
   expect tab.count(css(".wish small")) == 0
 }
 
-test "on a phone, the words for each kind are in view with the whole hoop while I rethread" {
+test "on a phone, a finger can rethread with the whole wish and the whole hoop in view" {
   set_time_limit(120s)
-  tab = test_tabs.open_blank_tab()
-  tab.add_touch_screen()
-  tab.resize(360, 740)
-  tab.visit("/")
-  for step in ["Commissions", "Great and Small"] { tab.tap(step) }
+  (name, dye, route, haunts) = each(
+    ("No Vacancies", Dye.brown, "B4 C4 D4 F5 F2", ""),
+    (
+      "Great and Small",
+      Dye.green,
+      "B2 C7 G7 G2 B7",
+      "A hall of 40 cm² or more; A nook of 1 cm² or less",
+    ),
+  )
+  stops = route.words().list()
+  tab = open_phone()
+  for step in ["Commissions", name] { tab.tap(step) }
 
   wait(1s)
-  for step in ["Rethread", role(:menuitem, "Nettle green")] { tab.tap(step) }
+  tab.scroll_by(css("html"), 0.0, each(0.0, 450.0))
+  for step in ["Rethread", role(:menuitem, dye.label)] { tab.tap(step) }
 
-  expect tab.texts(css(".wish small")) == ["A hall of 40 cm² or more", "A nook of 1 cm² or less"]
-  for plot in "B2 C7 G7 G2 B7".words() {
+  if each(false, true) {
+    for step in [knot(stops[1]), "Take back"] { tab.tap(step) }
+  }
+
+  expect tab.texts(css(".wish small")).join("; ") == haunts
+  for plot in stops {
     for box in tab.bounding_boxes(css(".wish, .stand, .remark, .toolbar")) {
       expect box.y >= 0.0 and box.y + box.height <= 740.0
     }
@@ -98,5 +86,5 @@ test "on a phone, the words for each kind are in view with the whole hoop while 
     tab.tap(knot(plot))
   }
 
-  expect route_in(tab, :green) == "B2 C7 G7 G2 B7" and not tab.overflows_horizontally(css("html"))
+  expect route_in(tab, dye) == route and not tab.overflows_horizontally(css("html"))
 }
