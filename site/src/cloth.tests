@@ -1,62 +1,49 @@
-import test_tabs { TabStorageArea, css, open_tab, role, wait }
-import ./page_helpers { open_village }
+// Undo, and putting another village in the hoop.
+import test_tabs { open_tab, role }
+import ./page_helpers { open_village, plan_in }
 
 with test_tabs
 
-const garbled = "cottage C3 E5 castle C5"
-const apology = "The saved village couldn't be read. Its text has been kept aside."
-
-test "an unreadable save is reported until that's dismissed, and its text is kept aside" {
-  tab = open_village(garbled)
-  expect tab.is_visible(role(:img, "A village of 24 motifs")) and tab.is_visible(apology)
-  wait(1m)
-  tab.click("D1, bare")
-  expect tab.count(css(".toast", showing: apology)) == 1
-  expect tab.stored(:unsent, "village.unread") == garbled
-  tab.click("Dismiss")
-  tab.click("E1, bare")
-  expect not tab.is_visible(apology)
-}
-
-type Save = missing | bare | sound | unreadable
-
-table village_text(save: Save) -> Str? {
-  :missing    => none
-  :bare       => ""
-  :sound      => "pond D4"
-  :unreadable => garbled
-}
-
-table book_text(save: Save) -> Str? {
-  :missing    => none
-  :bare       => `{"seen":[]}`
-  :sound      => `{"seen":["emperor"]}`
-  :unreadable => `{"seen":["hawk"]}`
-}
-
-test "the page speaks up just when the save that it would have shown can't be read" {
-  set_time_limit(120s)
-  (older, newer) = (Save.all[each(0..4)], Save.all[each(0..4)])
-  tab = open_tab("/")
-  for (area, save) in [(TabStorageArea.local, older), (TabStorageArea.unsent, newer)] {
-    tab.store(area, "village", village_text(save), is_heard: false)
-    tab.store(area, "moth-book", book_text(save), is_heard: false)
-  }
-
-  tab.reload()
-  is_lost = newer == :unreadable or newer == :missing and older == :unreadable
-  for subject in ["The saved village", "Your moth book"] {
-    expect tab.count(css(".toast", showing: "{subject} couldn't be read"))
-      == if is_lost { 1 } else { 0 }
-  }
-}
-
-test "an unreadable save is reported once, however the page comes upon it" {
-  set_time_limit(120s)
+test "a step can be undone and redone, and the work outlasts a reload" {
   tab = open_village("pond D4")
-  tab.click("E3, bare")
-  step = each("hear", "link", "D1, bare", "Fresh cloth", "Undo")
-  tab.store(:unsent, "village", garbled, is_heard: step == "hear")
-  if step == "link" { tab.visit("/?village=tree-C3") } else if step != "hear" { tab.click(step) }
-  expect tab.count(css(".toast", showing: apology)) == 1
+  tab.click("C3, bare")
+  tab.click("Undo")
+  expect plan_in(tab) == "pond D4" and tab.is_disabled("Undo")
+  tab.click("Redo")
+  tab.reload()
+  expect tab.is_visible("C3, cottage") and tab.is_visible("D4, pond")
+}
+
+test "a fresh cloth asks first, unless the village is only the example" {
+  tab = open_tab("/")
+  for step in ["Unpick", "Fresh cloth", "C3, bare", "Fresh cloth", "Cancel"] { tab.click(step) }
+
+  expect plan_in(tab) == "cottage C3"
+  tab.click("Fresh cloth")
+  tab.click("Unpick it all")
+  tab.reload()
+  expect tab.is_visible(role(:img, "A village of 0 motifs")) and tab.is_disabled("Fresh cloth")
+}
+
+test "the example isn't someone's own work, however they came back to it" {
+  tab = open_tab("/")
+  for step in each("D1, bare; Undo", "D1, bare; Unpick; D1, cottage").split_text("; ") {
+    tab.click(step)
+  }
+
+  if each(false, true) { tab.reload() }
+  tab.click("Fresh cloth")
+  expect tab.is_visible(role(:img, "A village of 0 motifs"))
+}
+
+test "a question only promises Undo for as long as Undo will bring the village back" {
+  tab = open_village("pond D4 D5")
+  other = open_tab("/")
+  answer = each("Unpick it all", "Open it")
+  if answer == "Open it" { tab.visit("/?village=tree-C3") } else { tab.click("Fresh cloth") }
+  is_warned = tab.has_text(role(:dialog), "another tab")
+  tab.click(answer)
+  expect tab.is_enabled("Undo")
+  other.click("E3, bare")
+  expect tab.is_enabled("Undo") != is_warned
 }

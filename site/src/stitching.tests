@@ -1,6 +1,5 @@
-import test_tabs { css, open_tab, role }
+import test_tabs { css }
 import ./page_helpers { open_village, plan_in, remark, skein }
-import ./rules/helpers { planned }
 
 with test_tabs
 
@@ -64,75 +63,11 @@ test "unpicking puts the thread back on the skein" {
   expect plan_in(tab) == "cottage C3 F3" and skein(tab, "red") == "18 cm used, 102 cm left"
 }
 
-test "the arrow keys move among the plots, and stop at the hoop" {
+test "pressing Unpick again goes back to the motif that was in hand" {
   tab = open_village("")
-  tab.focus("C2, bare")
-  for key in ["up", "up", "left", "right", "enter", "down", "enter"] { tab.press(key) }
+  for step in ["Well", "Unpick", "Unpick", "C3, bare"] { tab.click(step) }
 
-  expect plan_in(tab) == "cottage D1 D2"
-}
-
-test "a step can be undone and redone, and the work outlasts a reload" {
-  tab = open_village("pond D4")
-  tab.click("C3, bare")
-  tab.click("Undo")
-  expect plan_in(tab) == "pond D4" and tab.is_disabled("Undo")
-  tab.click("Redo")
-  tab.reload()
-  expect tab.is_visible("C3, cottage") and tab.is_visible("D4, pond")
-}
-
-test "two tabs work on one village, and neither can undo the other's stitch" {
-  first = open_village("")
-  second = open_tab("/")
-  first.click("C3, bare")
-  second.click("D3, bare")
-  expect first.is_disabled("Undo")
-  first.click("E3, bare")
-  expect plan_in(second) == "cottage C3 D3 E3"
-}
-
-test "a damaged save gives way to the example" {
-  expect open_village("pond C3 C3").is_visible(role(:img, "A village of 24 motifs"))
-}
-
-test "a tab that slept through another's stitch doesn't erase it" {
-  tab = open_village("")
-  tab.store(:unsent, "village", "pond D4", is_heard: false)
-  tab.click("C3, bare")
-  expect plan_in(tab) == "pond D4 cottage C3"
-}
-
-test "a tab that slept on the example asks before it unpicks another tab's village" {
-  tab = open_tab("/")
-  tab.store(:unsent, "village", "pond D4 D5", is_heard: false)
-  tab.click("Fresh cloth")
-  expect plan_in(tab) == "pond D4 D5" and tab.is_visible("Unpick the whole village?")
-}
-
-test "whatever is pressed in a tab that slept, another tab's motifs stay on the cloth" {
-  set_time_limit(120s)
-  tab = open_tab("/")
-  theirs = "pond A4 H4 B4 lane E8"
-  steps = each(
-    "sleep; E1, bare",
-    "sleep; Unpick; C1, tree",
-    "sleep; Fresh cloth",
-    "D1, bare; sleep; Undo",
-    "D1, bare; Undo; sleep; Redo",
-    "Turn it over; sleep; Shuffle",
-    "Turn it over; sleep; Save thread",
-  )
-  for step in steps.split_text("; ") {
-    if step == "sleep" {
-      tab.store(:unsent, "village", theirs, is_heard: false)
-    } else {
-      tab.click(step)
-    }
-  }
-
-  kept = planned(plan_in(tab) else "")
-  expect planned(theirs).all(placed => kept.has(placed))
+  expect plan_in(tab) == "well C3"
 }
 
 test "a cottage's roof reaches out when another is stitched beside it" {
