@@ -114,6 +114,23 @@ test "a tab that slept through a rosette doesn't replace it with a longer order"
   for tab in [asleep, open_tab("/")] { expect standings(tab)[0] == rosette }
 }
 
+test "a tab that wakes shows the order, the unit and the best that it missed, and praises nothing" {
+  set_time_limit(120s)
+  asleep = open_lodger()
+  if each(false, true) { rethread(asleep, :red, "C3 F3 D3 C5 F5") }
+  asleep.hide()
+  awake = open_tab("/", browser: "awake")
+  open_commission(awake, "The Lodger")
+  rethread(awake, :red, shortest)
+  awake.click("Inches")
+  hand_over_saves(awake, asleep)
+  expect standing(asleep) == "Not met yet"
+  asleep.show()
+  expect route_in(asleep, :red) == shortest and asleep.texts(css(".used")) == ["18.8 in of thread"]
+  expect standing(asleep) == "Best 18.8 in, least possible 18.8 in Rosette"
+  expect asleep.is_disabled("Undo") and praise(asleep) == []
+}
+
 test "tabs share a best, and a longer one that's saved at the same moment doesn't replace it" {
   set_time_limit(120s)
   (first, second) = (open_lodger(), open_tab("/"))

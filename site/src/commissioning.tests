@@ -111,6 +111,24 @@ test "changing villages ends a rethreading, even if the two are alike" {
   expect tab.count(css(".route")) == 0
 }
 
+test "Escape and Start over both end a rethreading, but only Escape moves the focus" {
+  set_time_limit(120s)
+  tab = open_village("")
+  open_commission(tab, "The Lodger")
+  rethread(tab, :red, "C3 F3 F5 C5 D3")
+  rethread(tab, :red, "F3 F5")
+  expect tab.count(css(".route")) == 1
+  tab.press("escape")
+  expect tab.count(css(".route")) == 0 and tab.is_focused("Rethread")
+  rethread(tab, :red, "F3 F5")
+  tab.press_in("Start over", "enter")
+  expect tab.count(css(".route")) == 0 and tab.is_focused("Start over")
+  expect remark(tab) == "This is the starting order."
+  expect tab.texts(css(".used")) == ["46 cm of thread"]
+  tab.click("Show my best")
+  expect remark(tab) == "This is your best." and tab.texts(css(".used")) == ["50.5 cm of thread"]
+}
+
 test "a commission's moths count in the moth book" {
   set_time_limit(120s)
   tab = open_village("")

@@ -2,7 +2,7 @@ import random
 import test_tabs { BrowserTab, css, open_tab, role }
 import ./page_helpers {
   attributes, earlier_in, hand_over_saves, in_entry, open_phone, open_village, plan_in, put_back,
-  skein,
+  remark, skein,
 }
 import ./rules/plots
 
@@ -81,6 +81,17 @@ test "a village is listed once, another order is another village, and neither br
   for step in ["Back to the hoop", "Turn it over"] { tab.click(step) }
 
   expect tab.is_visible("0 of 10 seen")
+}
+
+test "putting back the village that's in the hoop adds no step, and leaves the list as it was" {
+  set_time_limit(120s)
+  tab = open_village("pond D4 D5")
+  tab.store(:unsent, "earlier/pond D4 D5", "1")
+  tab.store(:unsent, "earlier/tree C3", "2")
+  expect earlier_in(tab) == ["tree C3", "pond D4 D5"]
+  put_back(tab, 1)
+  expect remark(tab) == "That village is back in the hoop." and tab.is_disabled("Undo")
+  expect plan_in(tab) == "pond D4 D5" and earlier_in(tab) == ["tree C3", "pond D4 D5"]
 }
 
 test "a tab that slept keeps the village that it missed, and the list that it missed" {

@@ -1,4 +1,4 @@
-import test_tabs { BrowserTab, css }
+import test_tabs { BrowserTab, css, wait }
 import ./page_helpers { open_back, plan_in, remark, skein }
 import ./rules/helpers { scattered }
 import ./rules/plans
@@ -58,7 +58,7 @@ test "Shuffle gives the same village another back" {
   expect tab.attribute(css(".thread.dye-green"), "points") != route
   expect remark(tab).ends_with("more thread.")
   tab.click("Turn it over")
-  test_tabs.wait(1s)
+  wait(1s)
   for label in ["A4, hedge", "D4, hedge", "E4, tree", "G4, tree", "H4, bare"] {
     expect tab.is_visible(label)
   }
@@ -70,4 +70,19 @@ test "a wild order that empties the skeins houses 17 moths, and can be restitche
   tab.click("Shuffle")
   tab.click("Save thread")
   expect remark(tab).ends_with("less thread.")
+}
+
+test "a back with no strands can't be restitched, and Unpick goes to the front" {
+  tab = open_back("cottage C3 pond D4")
+  for label in ["Shuffle", "Save thread", "Replay", "Rethread"] { expect tab.is_disabled(label) }
+
+  tab.click("Unpick")
+  wait(1s)
+  expect tab.count(css(".turned")) == 0
+  expect remark(tab) == "Choose a motif to unpick. Its thread goes back on the skein."
+  tab.click("D4, pond")
+  expect remark(tab) == "Pond at D4 is unpicked."
+  for step in ["Turn it over", "Stitching order"] { tab.click(step) }
+
+  expect tab.is_visible("Stitch a few motifs, and you can change their order here.")
 }

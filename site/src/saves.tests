@@ -78,3 +78,46 @@ test "a village and a moth book that an earlier version saved are carried on" {
   expect plan_in(tab) == "cottage C3 E5 C5 E3"
   expect tab.texts(css(".seen b")) == ["Emperor", "Cinnabar"]
 }
+
+test "four saves that can't be read have a warning each, and none comes back once it's dismissed" {
+  set_time_limit(120s)
+  tab = open_tab("/")
+  for key in ["village", "moth-book", "order/lodger", "best/lodger/478"] {
+    tab.store(:unsent, key, "castle", is_heard: false)
+  }
+
+  tab.reload()
+  subjects = [
+    "Your moth book",
+    "The saved village",
+    "Your latest order for The Lodger",
+    "Your best for The Lodger",
+  ]
+  expect tab.texts(css(".toast"))
+    == subjects.map(it => "{it} couldn't be read. Its text has been kept aside. OK ×")
+  for _ in 0..4 { tab.click(css(".toast:last-child button", text: "OK")) }
+
+  tab.hide()
+  tab.show()
+  tab.click("Commissions")
+  expect tab.count(css(".toast")) == 0
+  expect tab.texts(css(".commissions .standing"))[0] == "Your best couldn't be read"
+}
+
+test "a save that's damaged again is reported again, once it has been sound in between" {
+  set_time_limit(120s)
+  (key, sound) = each(
+    ("village", "pond D4"),
+    ("moth-book", `{"seen":[]}`),
+    ("order/lodger", "cottage C3 D3 F3 F5 C5"),
+    ("best/lodger/478", "cottage F3 F5 C3 D3 C5"),
+  )
+  tab = open_tab("/")
+  for _ in 0..2 {
+    tab.store(:unsent, key, "castle")
+    expect tab.count(css(".toast", showing: "couldn't be read")) == 1
+    tab.click("OK")
+    tab.store(:unsent, key, sound)
+    expect tab.count(css(".toast")) == 0
+  }
+}

@@ -101,6 +101,19 @@ test "picking a resident lights up its home, until a thread is carried through i
   expect tab.texts(css(".residents .area")) == ["16.0 cm²", "3.0 cm²", "2.0 cm²"]
 }
 
+test "only one resident is picked at a time, and picking it again puts its light out" {
+  tab = open_back("hedge A4 H4 pond B4 C5 C2 F8 F4 lane D1")
+  (first, second) =
+    (css(".residents li:first-child button"), css(".residents li:last-child button"))
+  pressed = css(".residents [aria-pressed=true]")
+  for resident in [first, second] { tab.click(resident) }
+
+  expect tab.texts(pressed) == ["Muslin 3 sides 4.0 cm²"]
+  expect corners(tab, ".visited") == ["-165,-275", "-165,-55", "-55,-55"]
+  tab.click(second)
+  expect tab.count(pressed) == 0 and tab.count(css(".visited")) == 0
+}
+
 test "an area is rounded to the nearest tenth, and a road that meets a wall adds no side" {
   // The triangle is 4 cm wide and 1⅓ cm high, and the lane ends in the middle of its base.
   tab = open_back("hedge B6 G6 pond C6 F4 wheat E6 B4 lane D8 D6")

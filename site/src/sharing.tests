@@ -1,5 +1,5 @@
 import test_tabs { css, open_tab, role }
-import ./page_helpers { copy_query, open_village, plan_in }
+import ./page_helpers { copy_query, earlier_in, open_village, plan_in, skein }
 import ./rules/helpers { scattered }
 import ./rules/plans
 
@@ -32,6 +32,19 @@ test "an older link that was cut short before a plot changes nothing" {
   older = each("tree-C3-cott", "tree-C3-cottage", "tree-C3-", "tree", "")
   tab.visit("/?village={older}")
   expect tab.has_text(css(".toast"), "That link is frayed") and plan_in(tab) == "pond D4"
+}
+
+test "a link with the wrong number of motifs is frayed, but an older one with no number opens" {
+  set_time_limit(120s)
+  tab = open_village("pond D4")
+  tab.visit("/?motifs=1&village=cottage-C3-E5")
+  expect tab.count(role(:dialog)) == 0 and tab.has_text(css(".toast"), "That link is frayed")
+  expect tab.address() == "/" and plan_in(tab) == "pond D4"
+  tab.visit("/?village=cottage-C3-E5")
+  expect tab.is_visible("Open the shared village?")
+  tab.click("Open it")
+  expect plan_in(tab) == "cottage C3 E5" and tab.count(css("[data-motif=cottage]")) == 2
+  expect skein(tab, "red") == "17.7 cm used, 102.3 cm left" and earlier_in(tab) == ["pond D4"]
 }
 
 test "a link that has lost its last motif isn't opened as a smaller village" {

@@ -16,6 +16,15 @@ test "a moth goes in the book once it's been seen, and stays after it leaves" {
   expect tab.is_visible("1 of 10 seen") and tab.texts(css(".seen b")) == ["Cinnabar"]
 }
 
+test "a tab that slept through another's sighting adds its own to the book, and erases none" {
+  tab = open_village("cottage C3 E5 C5 E3")
+  tab.store(:unsent, "moth-book", `{"seen":["emperor"]}`, is_heard: false)
+  tab.click("Turn it over")
+  wait(2s)
+  tab.reload()
+  expect tab.texts(css(".seen b")) == ["Emperor", "Cinnabar"]
+}
+
 test "a moth that's waiting on the rim isn't a sighting" {
   tab = open_back("cottage C3 E5 C5")
   wait(2s)

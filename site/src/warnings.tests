@@ -57,6 +57,19 @@ test "a stitch that there's no room for is reported after a dismissal, until a l
   expect warnings_in(tab) == [] and plan_in(tab) == "pond D4 cottage C3 E3 F3"
 }
 
+test "a choice of unit that there's no room for is reported, until a later one is saved" {
+  tab = open_village("")
+  tab.set_storage_full(true)
+  tab.click("Inches")
+  expect warnings_in(tab).size == 1
+    and tab.is_visible(
+      "This browser has no room to save your choice of unit. What's unsaved only lasts until you leave."
+    )
+  tab.set_storage_full(false)
+  tab.click("Centimeters")
+  expect warnings_in(tab) == []
+}
+
 // Each way of changing something that's saved, and the words of a warning that covers it.
 table Change  | subject: Str {
   stitch      | "save your village"
