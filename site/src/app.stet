@@ -41,9 +41,9 @@ claim before earlier.keep(village) { cloth.is_own_work(village) }
 claim before earlier.discard(_) { dialog.confirm returned true }
 
 // Nothing that's done in a commission changes the player's own village, or the earlier ones.
-claim before cloth.save_own(_) { cloth.open_commission() returned none }
-claim before earlier.keep(_) { cloth.open_commission() returned none }
-claim before earlier.discard(_) { cloth.open_commission() returned none }
+claim before cloth.save_own(_) { cloth.current_commission() returned none }
+claim before earlier.keep(_) { cloth.current_commission() returned none }
+claim before earlier.discard(_) { cloth.current_commission() returned none }
 
 // A link stays in the address bar until it's been opened, declined or reported as frayed.
 claim before router.replace(_) {

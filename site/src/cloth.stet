@@ -114,7 +114,7 @@ pub fn switch_to(chosen: Commission?) {
 }
 
 // This is a call, so that a claim can say what has to wait for it.
-pub fn open_commission() -> Commission? { @commission }
+pub fn current_commission() -> Commission? { @commission }
 
 fn save_own(plan: Text) {
   @saved.set(plan)
@@ -128,7 +128,7 @@ pub fn has_own_work() -> Bool { is_own_work(latest()) }
 // Puts this in the hoop, as one step that can be undone.
 pub fn mount(next: Sampler) {
   if next == latest() { return }
-  if open_commission() is some(open) { return orders.change(open, next) }
+  if current_commission() is some(open) { return orders.change(open, next) }
   @history.record(@saved.value)
   save_own(plans.write(next))
 }
@@ -136,7 +136,7 @@ pub fn mount(next: Sampler) {
 // Mounts another village, and keeps the player's own among the earlier ones. If that can't be kept,
 // it stays in the hoop, the player is told, and this returns false. Nor does a commission give way.
 pub fn replace(next: Sampler) -> Bool {
-  if open_commission() is not none { return false }
+  if current_commission() is not none { return false }
   work = latest()
   if work == next { return true }
   if is_own_work(work) and not earlier.keep(work) {
@@ -150,14 +150,14 @@ pub fn replace(next: Sampler) -> Bool {
 
 pub fn step_back() {
   look_again()
-  if open_commission() is some(open) { return orders.step_back(open) }
+  if current_commission() is some(open) { return orders.step_back(open) }
   var plan = copy @saved.value
   if @history.undo(edit plan) { save_own(plan) }
 }
 
 pub fn step_forward() {
   look_again()
-  if open_commission() is some(open) { return orders.step_forward(open) }
+  if current_commission() is some(open) { return orders.step_forward(open) }
   var plan = copy @saved.value
   if @history.redo(edit plan) { save_own(plan) }
 }

@@ -53,7 +53,7 @@ pub fn run(chosen: Action) {
     :undo => cloth.step_back()
     :redo => cloth.step_forward()
     :take_back => rethreading.take_back()
-    :cancel => rethreading.stop()
+    :cancel => rethreading.end_and_refocus()
     :choose(motif) => needle.pick_up(:stitch(motif))
   }
 }

@@ -25,7 +25,7 @@ pub fn put_down() { put_in_hoop(none, @was_turned) }
 // The player's own village may be just like a commission's, so what's under way is ended outright.
 fn put_in_hoop(commission: Commission?, is_turned: Bool) {
   replay.stop()
-  rethreading.give_up()
+  rethreading.end()
   needle.forget_news()
   cloth.switch_to(commission)
   if hoop.is_turned != is_turned { hoop.turn_over() }
@@ -41,7 +41,7 @@ pub fn show_best(commission: Commission) {
 }
 
 fn go_to(commission: Commission, village: Sampler, news: Str) {
-  rethreading.give_up()
+  rethreading.end()
   orders.look_again()
   orders.change(commission, village)
   needle.report(news)

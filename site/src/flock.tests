@@ -96,7 +96,7 @@ test "the homes that are drawn are the largest spaces, and all the others are dr
   expect homes.size == min(sampler.placements.size / 3, found.empty.size)
   expect drawn.sorted() == areas.keys().sorted()
   expect drawn.map(outline => areas[outline]).reversed().is_sorted()
-  expect tab.count(css(".cluttered")) == found.cluttered.size
+  expect tab.count(css(".dark-space")) == found.dark.size
 }
 
 test "the knots that are marked and named are just those that slicing finds walled in" {

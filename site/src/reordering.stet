@@ -14,8 +14,8 @@ pub fn shuffle() {
   adopt(next, "The threads fell just as they were.")
 }
 
-pub fn tidy() {
-  adopt(restitching.tidied(cloth.latest()), "No shorter route turned up.")
+pub fn save_thread() {
+  adopt(restitching.with_thread_saved(cloth.latest()), "No shorter route turned up.")
 }
 
 pub fn give_turn(plot: Plot, turn: Size) {

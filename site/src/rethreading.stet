@@ -59,7 +59,7 @@ pub fn choose(knot: Placement) {
     return needle.report(words.shortfall(dye, route, measure.unit))
   }
 
-  stop()
+  end_and_refocus()
   reordering.adopt(next, "That's the order that it already had.")
 }
 
@@ -68,11 +68,12 @@ pub fn take_back() {
   if edit @begun is some(it) { _ = it.route.pop() }
 }
 
-pub fn give_up() { @begun = none }
+// This leaves the focus alone, which suits a button that stays on the page, such as Start over.
+pub fn end() { @begun = none }
 
 // The knots' buttons go, so the focus returns to where the rethreading began.
-pub fn stop() {
-  give_up()
+pub fn end_and_refocus() {
+  end()
   needle.forget_news()
   Window.focus("rethread")
 }

@@ -8,7 +8,7 @@ import ./rules/species { Species }
 pub data Home { space: Space, species: Species, perch: Perch }
 
 // The space that the player has picked out from the list of residents.
-var picked: Space? = none
+var picked_space: Space? = none
 
 live underside = Underside.of(replay.shown)
 live settled = @underside.settled
@@ -16,7 +16,7 @@ live settled = @underside.settled
 pub live moth_count = moths.arrivals(replay.shown)
 pub live waiting = @settled.waiting
 pub live vacant = @settled.vacant
-pub live cluttered = @underside.cluttered
+pub live dark = @underside.dark
 pub live intruders = @underside.intruders
 
 pub live homes = @settled.homes.map(space => {
@@ -24,8 +24,9 @@ pub live homes = @settled.homes.map(space => {
 })
 
 // Whose home is picked out, for as long as it stands.
-pub live visited = @homes.find_where(home => home.space == @picked)
+pub live picked_turn = @homes.find_where(home => home.space == @picked_space)
 
-pub fn visit(turn: Int) {
-  @picked = if @visited == turn { none } else { @homes.get(turn)?.space }
+// Picking the same resident again leaves none picked.
+pub fn pick(turn: Int) {
+  @picked_space = if @picked_turn == turn { none } else { @homes.get(turn)?.space }
 }

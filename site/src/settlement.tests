@@ -29,7 +29,7 @@ test "a moth sits in its space, and one with no space waits on the rim" {
 test "a knot in the only space keeps the moths out" {
   tab = open_back("hedge A3 H3 pond B3 B6 G6 G3 lane D4")
   expect tab.count(css(".home")) == 0
-  expect corners(tab, ".cluttered") == ["-275,-165", "-275,165", "275,-165", "275,165"]
+  expect corners(tab, ".dark-space") == ["-275,-165", "-275,165", "275,-165", "275,165"]
   expect remark(tab) == "2 moths wait on the rim. Cross your threads to enclose an empty space."
 }
 
@@ -58,7 +58,7 @@ const hall = "hedge A3 H3 pond B3 B7 G7 G3"
 test "the knots of a loop that hangs into a space are marked and named, in stitching order" {
   tab = open_back("{hall} lane C2 E4 C4 E2")
   expect tab.texts(css(".residents li")) == ["Oak Eggar 3 sides 4.0 cm²"]
-  expect tab.count(css(".waiting")) == 2 and tab.count(css(".cluttered")) == 1
+  expect tab.count(css(".waiting")) == 2 and tab.count(css(".dark-space")) == 1
   expect attributes(tab, ".intruder", "transform") == ["translate(55,-55)", "translate(-165,-55)"]
   expect tab.texts(css(".intruder")) == ["E4", "C4"]
   expect tab.texts(css(".footnotes p"))
@@ -92,12 +92,12 @@ test "the marks come and go with a replay" {
 test "picking a resident lights up its home, until a thread is carried through it" {
   tab = open_back("hedge A4 H4 pond B4 C5 C2 F8 F4 lane D3")
   tab.click(css(".residents li:last-child button"))
-  expect corners(tab, ".visited") == ["-165,-275", "-165,-55", "-55,-55"]
+  expect corners(tab, ".picked") == ["-165,-275", "-165,-55", "-55,-55"]
   tab.click("Lane")
   wait(1s)
   tab.click("B3, bare")
   tab.click("Turn it over")
-  expect tab.count(css(".visited")) == 0
+  expect tab.count(css(".picked")) == 0
   expect tab.texts(css(".residents .area")) == ["16.0 cm²", "3.0 cm²", "2.0 cm²"]
 }
 
@@ -109,9 +109,9 @@ test "only one resident is picked at a time, and picking it again puts its light
   for resident in [first, second] { tab.click(resident) }
 
   expect tab.texts(pressed) == ["Muslin 3 sides 4.0 cm²"]
-  expect corners(tab, ".visited") == ["-165,-275", "-165,-55", "-55,-55"]
+  expect corners(tab, ".picked") == ["-165,-275", "-165,-55", "-55,-55"]
   tab.click(second)
-  expect tab.count(pressed) == 0 and tab.count(css(".visited")) == 0
+  expect tab.count(pressed) == 0 and tab.count(css(".picked")) == 0
 }
 
 test "an area is rounded to the nearest tenth, and a road that meets a wall adds no side" {

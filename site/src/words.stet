@@ -61,15 +61,15 @@ pub fn housing(housed: Int, waiting: Int) -> Text {
 }
 
 // Why moths shun the dark spaces.
-pub fn clutter(spaces: Int, knots: [Plot]) -> Text {
-  dark = spaces.with_noun("dark space")
+pub fn dark_spaces(spaces: Int, knots: [Plot]) -> Text {
+  counted = spaces.with_noun("dark space")
   names = knots.map(plot => plot.name())
   last = names.last() else panic("whatever hangs into a space has a knot")
   if names.size == 1 {
-    return "The ringed knot at {last} keeps moths out of {dark}."
+    return "The ringed knot at {last} keeps moths out of {counted}."
   }
 
-  "The ringed knots at {names[..names.size - 1].join(", ")} and {last} keep moths out of {dark}."
+  "The ringed knots at {names[..names.size - 1].join(", ")} and {last} keep moths out of {counted}."
 }
 
 pub fn part(wanted: Part) -> Text {

@@ -21,7 +21,7 @@ test "every area that the hoop has room for reads as on a calculator, but for tw
 }
 
 test "a list of knots has commas, and then an and" {
-  expect clutter(2, ["E4", "C4", "D5"].map(name => plot(name)))
+  expect dark_spaces(2, ["E4", "C4", "D5"].map(name => plot(name)))
     == "The ringed knots at E4, C4 and D5 keep moths out of 2 dark spaces."
 }
 

@@ -71,7 +71,7 @@ spec fn is_granted(part: Part, village: Sampler) -> Bool {
   match part {
     :all_housed => underside.settled.homes.size == village.placements.size / 3
     :no_vacant_space => underside.settled.vacant.size == 0
-    :no_dark_space => underside.cluttered.size == 0
+    :no_dark_space => underside.dark.size == 0
     :no_tangle => every point: Point { not roads.is_tangle(point, village.strands()) }
     :resident(kind) => any home in underside.settled.homes { Species.living_in(home) == kind }
   }
@@ -93,7 +93,7 @@ fn holds(part: Part, village: Sampler) -> Bool {
   match part {
     :all_housed => underside.settled.waiting == 0
     :no_vacant_space => underside.settled.vacant.is_empty()
-    :no_dark_space => underside.cluttered.is_empty()
+    :no_dark_space => underside.dark.is_empty()
     :no_tangle => {
       tangles = roads.tangles(village.strands())
       prove tangles.is_empty() or roads.is_tangle(tangles[0], village.strands())

@@ -1,13 +1,13 @@
 import ./helpers { rerouted, stitched }
 import ./motifs { Dye }
-import ./restitching { tidied, used_mm }
+import ./restitching { with_thread_saved, used_mm }
 import ./threads { Placement, needed_mm }
 
 test "no wish is met at the start, or by Save thread" {
   expect Commission.all.map(it => used_mm(it.start())) == [460, 827, 970, 917, 1083, 1702]
   for commission in Commission.all {
     expect not commission.missed_by(commission.start()).is_empty()
-    expect not commission.missed_by(tidied(commission.start())).is_empty()
+    expect not commission.missed_by(with_thread_saved(commission.start())).is_empty()
   }
 }
 

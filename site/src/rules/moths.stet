@@ -15,7 +15,7 @@ pub data Settlement {
   waiting: Int,
 }
 
-pub data Underside { settled: Settlement, cluttered: List<List<Point>>, intruders: List<Plot> }
+pub data Underside { settled: Settlement, dark: List<List<Point>>, intruders: List<Plot> }
 
 pub fn arrivals(sampler: Sampler) -> Size { sampler.placements.size / motifs_per_moth }
 
@@ -64,7 +64,7 @@ pub fn Underside.of(sampler: Sampler) -> Underside {
     result.settled.homes[i - 1].area >= result.settled.homes[i].area
   }
 
-  Survey { empty, cluttered } = spaces.survey(sampler)
+  Survey { empty, dark } = spaces.survey(sampler)
   settled = settle(empty, arrivals(sampler))
   prove every corners: List<Point> {
     if has_outline(empty, corners) and not has_outline(settled.homes, corners) {
@@ -77,7 +77,7 @@ pub fn Underside.of(sampler: Sampler) -> Underside {
   }
 
   proof homes_are_apart(settled.homes, settled.vacant, empty)
-  Underside { settled, cluttered, intruders: spaces.intruders(sampler, cluttered) }
+  Underside { settled, dark, intruders: spaces.intruders(sampler, dark) }
 }
 
 proof fn homes_are_apart(homes: [Space], vacant: [Space], empty: [Space]) {

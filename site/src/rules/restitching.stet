@@ -143,9 +143,9 @@ pub fn shuffled(sampler: Sampler, seed: u64) -> Sampler {
   latest
 }
 
-// Stitches one color at a time, and turns stretches of the order round for as long as that saves
-// thread. It finds a short route, though not always the shortest.
-pub fn tidied(sampler: Sampler) -> Sampler {
+// Save thread stitches one color at a time, and turns parts of the order round for as long as that
+// helps. It finds a short route, though not always the shortest.
+pub fn with_thread_saved(sampler: Sampler) -> Sampler {
   claim is_permutation(result.placements, sampler.placements)
   claim Dye.all.sum(dye => result.thread(dye).used_mm)
     <= Dye.all.sum(dye => sampler.thread(dye).used_mm)

@@ -31,12 +31,13 @@ test "shuffling changes the back and leaves the front" {
   expect plots.all.all(it => mixed.motif_at(it) == sampler.motif_at(it))
 }
 
-test "tidying takes the zigzag out of a row" {
-  expect used_mm(tidied(stitched("hedge A4 H4 pond D6 hedge B4 G4 C4"))) == 5 * 30 + 140 + 60
+test "Save thread takes the zigzag out of a row" {
+  expect used_mm(with_thread_saved(stitched("hedge A4 H4 pond D6 hedge B4 G4 C4")))
+    == 5 * 30 + 140 + 60
 }
 
-test "a bare cloth can be shuffled and tidied" {
-  expect tidied(shuffled(Sampler(), 1)) == Sampler()
+test "a bare cloth can be shuffled, and can have its thread saved" {
+  expect with_thread_saved(shuffled(Sampler(), 1)) == Sampler()
 }
 
 test "a motif can be unpicked from a skein that's used to its last millimeter" {

@@ -155,25 +155,25 @@ fn expect_same_spaces(sampler: Sampler) {
   pieces = regions(sampler)
   neighbors = borders(pieces)
   knots = lone_knots(sampler)
-  var areas = List<F64>(), cluttered = 0
+  var areas = List<F64>(), dark = 0
   for region in Set.of(pieces.map(it => it.region)) {
     if region == open_cloth { continue }
     own = pieces.filter(it => it.region == region)
     has_knot = own.any(piece => knots.any(knot => piece.holds(knot)))
     if has_knot or neighbors.has((region, region)) or surrounds_another(region, neighbors) {
-      cluttered += 1
+      dark += 1
     } else {
       areas.push(own.sum(it => it.square_mm()))
     }
   }
 
   found = spaces.survey(sampler)
-  expect (found.empty.size, found.cluttered.size) == (areas.size, cluttered)
-  intruders = spaces.intruders(sampler, found.cluttered)
+  expect (found.empty.size, found.dark.size) == (areas.size, dark)
+  intruders = spaces.intruders(sampler, found.dark)
   expect intruders == walled_in(sampler)
 
-  // Every cluttered space has a knot to blame.
-  expect found.cluttered.all(corners => not spaces.intruders(sampler, [corners]).is_empty())
+  // Every dark space has a knot to blame.
+  expect found.dark.all(corners => not spaces.intruders(sampler, [corners]).is_empty())
   areas.sort()
   for i, space in found.empty.sorted_by(it => it.area) {
     expect (F64(space.area) / 1e6 - areas[i]).abs() < 1e-5

@@ -18,8 +18,8 @@ pub data Space {
 
 pub data Survey {
   empty: List<Space>,
-  // The outlines of the spaces that have a knot, a loose end or a loop in them.
-  cluttered: List<List<Point>>,
+  // The outlines of the dark spaces, which have a knot, a loose end or a loop in them.
+  dark: List<List<Point>>,
 }
 
 // A strand runs from each corner to the next, and from the last back to the first.
@@ -80,14 +80,14 @@ pub fn survey(sampler: Sampler) -> Survey {
   claim roads.are_apart(result.empty.map(space => space.corners))
   claim every space in result.empty { is_empty_space(space.corners, sampler) }
 
-  // No space that a moth could have is called cluttered.
-  claim every corners in result.cluttered {
+  // No space that a moth could have is called dark.
+  claim every corners in result.dark {
     is_block(corners, sampler.strands()) and not is_empty_space(corners, sampler)
   }
 
   strands = sampler.strands()
   outlines = roads.outlines(strands)
-  clear = outlines.filter(corners => not is_cluttered(corners, sampler))
+  clear = outlines.filter(corners => not is_dark(corners, sampler))
   prove every corners: List<Point> {
     if is_empty_space(corners, sampler) { roads.is_among(corners, clear) }
   } by {
@@ -99,11 +99,11 @@ pub fn survey(sampler: Sampler) -> Survey {
   prove roads.are_apart(clear)
   Survey {
     empty: clear.map(corners => enclose(corners, strands)),
-    cluttered: outlines.filter(corners => not clear.has(corners)),
+    dark: outlines.filter(corners => not clear.has(corners)),
   }
 }
 
-fn is_cluttered(corners: [Point], sampler: Sampler) -> Bool {
+fn is_dark(corners: [Point], sampler: Sampler) -> Bool {
   claim result != (corners.all_distinct(it => it) and has_no_knot(corners, sampler))
 
   // An outline that goes round something which hangs in from a wall comes back to the same corner.
@@ -111,13 +111,13 @@ fn is_cluttered(corners: [Point], sampler: Sampler) -> Bool {
   has_loose_end or sampler.placements.any(placed => Point.of(placed.plot).is_inside(corners))
 }
 
-// The knots that keep moths out, which are those strictly inside a cluttered space's outer wall.
-pub fn intruders(sampler: Sampler, cluttered: [List<Point>]) -> List<Plot> {
+// The knots that keep moths out, which are those strictly inside a dark space's outer wall.
+pub fn intruders(sampler: Sampler, dark: [List<Point>]) -> List<Plot> {
   // They're named once each, in stitching order.
   claim result.all_distinct(it => it)
   claim result == sampler.placements.map(placed => placed.plot).filter(plot => result.has(plot))
 
-  walls = cluttered.map(corners => outer_wall(corners))
+  walls = dark.map(corners => outer_wall(corners))
   knots = sampler.placements.map(placed => placed.plot)
   knots.filter(plot => walls.any(wall => Point.of(plot).is_inside(wall)))
 }

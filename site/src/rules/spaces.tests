@@ -1,9 +1,9 @@
 import ./helpers { stitched }
 
-// The empty spaces' areas in square millimeters, smallest first, and how many others are cluttered.
+// The empty spaces' areas in square millimeters, smallest first, and how many others are dark.
 fn surveyed(plan: Str) -> (List<Int>, Int) {
   found = survey(stitched(plan))
-  (found.empty.map(space => space.area / 1_000_000).sorted(), found.cluttered.size)
+  (found.empty.map(space => space.area / 1_000_000).sorted(), found.dark.size)
 }
 
 test "a thread that never meets itself encloses nothing" {
@@ -45,12 +45,12 @@ test "a knot is blamed once, wherever it is within the outer wall" {
   (inside, blamed) = each(
     ("lane C2 E4 C4 E2", "E4 C4"),  // A loop hangs from the wall.
     ("lane D1 D4 F6 D6 F4", "D4 F6 D6 F4"),  // It hangs by a stalk.
-    ("lane C2 F5 F6 C6 C5 F2 wheat D5", "F5 F6 C6 C5 D5"),  // The loop is cluttered too.
+    ("lane C2 F5 F6 C6 C5 F2 wheat D5", "F5 F6 C6 C5 D5"),  // The loop is dark too.
     ("lane D4 E5 D5 E4", "D4 E5 D5 E4"),  // An island touches no wall.
     ("lane D3 D7 wheat C4 A4", "C4"),  // The wall between two spaces is outer to both.
   )
   sampler = stitched("hedge A3 H3 pond B3 B7 G7 G3 {inside}")
-  expect intruders(sampler, survey(sampler).cluttered).map(it => it.name()).join(" ") == blamed
+  expect intruders(sampler, survey(sampler).dark).map(it => it.name()).join(" ") == blamed
 }
 
 test "three strands that cross at one place make one tangle and no space" {

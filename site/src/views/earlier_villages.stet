@@ -38,7 +38,7 @@ pub view EarlierVillages(on.close) {
       decline: "Keep it",
       is_destructive: true,
     )
-    if not is_sure or cloth.open_commission() is not none { return }
+    if not is_sure or cloth.current_commission() is not none { return }
     earlier.discard(entry.plan)
     @shelf = earlier.load()
   }

@@ -6,9 +6,9 @@
 #dots path { stroke: #c4fff4cc; stroke-width: 4.5; stroke-linecap: round; }
 
 .home { fill: url(#netting); }
-.home.visited { fill: #ffe7b0cc; }
+.home.picked { fill: #ffe7b0cc; }
 .vacant { fill: url(#dots); }
-.cluttered { fill: url(#stripes); }
+.dark-space { fill: url(#stripes); }
 .darkness { mask: url(#around-islands); opacity: 0.8; }
 .rope { stroke: #ffeec499; stroke-width: 1.5; stroke-dasharray: 4 3; }
 .bed { fill: #e9a95c; stroke: #ffeec4; stroke-width: 2; stroke-dasharray: 6 3; }

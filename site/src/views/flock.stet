@@ -32,7 +32,7 @@ pub view Spaces() {
       <path d="M4.5 4.5h.1M13.5 13.5h.1"/>
     </pattern>
 
-    // An empty space can lie within a cluttered one's outline, like an island.
+    // An empty space can lie within a dark one's outline, like an island.
     <mask id="around-islands">
       <circle r={rim_radius} fill="white"/>
       for i, space in settlement.homes.map(home => home.space) + settlement.vacant key i {
@@ -41,8 +41,8 @@ pub view Spaces() {
     </mask>
   </defs>
   <g class="darkness">
-    for i, corners in settlement.cluttered key i {
-      <polygon class="cluttered" points={outline(corners)}/>
+    for i, corners in settlement.dark key i {
+      <polygon class="dark-space" points={outline(corners)}/>
     }
   </g>
   for i, space in settlement.vacant key i {
@@ -51,7 +51,7 @@ pub view Spaces() {
   for i, home in settlement.homes key i {
     <polygon
       class="home"
-      class.visited={settlement.visited == i}
+      class.picked={settlement.picked_turn == i}
       points={outline(home.space.corners)}
     />
     <Hammock home={home}/>

@@ -17,7 +17,7 @@ var topic = Topic.residents
 
 pub live shows_order = @topic == :order
 
-fn watch() {
+fn toggle_replay() {
   needle.forget_news()
   replay.toggle()
 }
@@ -27,7 +27,7 @@ pub view BackNotes() {
 
   <header>
     <h2>"The other village"</h2>
-    <button class="ghost small" disabled={has_no_strands} on.click={watch()}>
+    <button class="ghost small" disabled={has_no_strands} on.click={toggle_replay()}>
       if replay.is_playing {
         <Icon name={icons.square}/>"Stop"
       } else {
@@ -41,7 +41,7 @@ pub view BackNotes() {
     <button disabled={has_no_strands} on.click={reordering.shuffle()}>
       <Icon name={icons.shuffle}/>"Shuffle"
     </button>
-    <button disabled={has_no_strands} on.click={reordering.tidy()}>
+    <button disabled={has_no_strands} on.click={reordering.save_thread()}>
       <Icon name={icons.spool}/>"Save thread"
     </button>
   </div>

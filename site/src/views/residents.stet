@@ -24,8 +24,8 @@ pub view Residents() {
     if not settlement.vacant.is_empty() {
       <p>"{settlement.vacant.size.with_noun("space is", "spaces are")} still vacant."</p>
     }
-    if not settlement.cluttered.is_empty() {
-      <p>{words.clutter(settlement.cluttered.size, settlement.intruders)}</p>
+    if not settlement.dark.is_empty() {
+      <p>{words.dark_spaces(settlement.dark.size, settlement.intruders)}</p>
     }
   </div>
 }
@@ -36,8 +36,8 @@ view Entry(home: Home, turn: Int) {
   <li>
     <button
       class="plain"
-      aria-pressed={settlement.visited == turn}
-      on.click={settlement.visit(turn)}
+      aria-pressed={settlement.picked_turn == turn}
+      on.click={settlement.pick(turn)}
     >
       <Moth kind={home.species}/>
       <span class="name">
