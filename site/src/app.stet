@@ -6,10 +6,10 @@ import widgets/tooltips
 import ./bests
 import ./cloth
 import ./commands
+import ./commission_orders
 import ./earlier
 import ./hoop
 import ./measure
-import ./orders
 import ./rules/restitching { is_next_step }
 import ./sharing { BrowserCopier, Copier }
 import ./sightings
@@ -60,7 +60,7 @@ claim never uses Storage.set except [
   cloth.save_own,
   earlier.keep,
   earlier.discard,
-  orders.write,
+  commission_orders.write,
   bests.save,
   measure.choose,
   sightings.record,

@@ -2,8 +2,8 @@
 // Their own is saved here, with the steps that led to it.
 import storage
 import extra/undo
+import ./commission_orders
 import ./earlier
-import ./orders
 import ./rules/commissions { Commission }
 import ./rules/plans
 import ./rules/sampler { Sampler }
@@ -42,16 +42,16 @@ live saved = storage.slot(
 
 live own = plans.follow(@saved.value) else panic("a plan is checked when it's loaded")
 
-pub live sampler = if @commission is some(open) { orders.village_of(open) } else { @own }
+pub live sampler = if @commission is some(open) { commission_orders.village_of(open) } else { @own }
 
 pub live can_undo = if @commission is some(open) {
-  orders.can_undo(open)
+  commission_orders.can_undo(open)
 } else {
   @history.can_undo()
 }
 
 pub live can_redo = if @commission is some(open) {
-  orders.can_redo(open)
+  commission_orders.can_redo(open)
 } else {
   @history.can_redo()
 }
@@ -82,7 +82,7 @@ fn report_if_unreadable() {
 fn look_again() {
   @saved.read_again()
   report_if_unreadable()
-  if @commission is not none { orders.look_again() }
+  if @commission is not none { commission_orders.look_again() }
 }
 
 // A tab that slept on a bare cloth would otherwise wake with Fresh cloth disabled.
@@ -128,7 +128,7 @@ pub fn has_own_work() -> Bool { is_own_work(latest()) }
 // Puts this in the hoop, as one step that can be undone.
 pub fn mount(next: Sampler) {
   if next == latest() { return }
-  if current_commission() is some(open) { return orders.change(open, next) }
+  if current_commission() is some(open) { return commission_orders.change(open, next) }
   @history.record(@saved.value)
   save_own(plans.write(next))
 }
@@ -150,14 +150,14 @@ pub fn replace(next: Sampler) -> Bool {
 
 pub fn step_back() {
   look_again()
-  if current_commission() is some(open) { return orders.step_back(open) }
+  if current_commission() is some(open) { return commission_orders.step_back(open) }
   var plan = copy @saved.value
   if @history.undo(edit plan) { save_own(plan) }
 }
 
 pub fn step_forward() {
   look_again()
-  if current_commission() is some(open) { return orders.step_forward(open) }
+  if current_commission() is some(open) { return commission_orders.step_forward(open) }
   var plan = copy @saved.value
   if @history.redo(edit plan) { save_own(plan) }
 }

@@ -1,9 +1,9 @@
 // Taking up a commission, and putting it down again.
 import ./bests
 import ./cloth
+import ./commission_orders
 import ./hoop
 import ./needle
-import ./orders
 import ./replay
 import ./rethreading
 import ./rules/commissions { Commission }
@@ -42,7 +42,7 @@ pub fn show_best(commission: Commission) {
 
 fn go_to(commission: Commission, village: Sampler, news: Str) {
   rethreading.end()
-  orders.look_again()
-  orders.change(commission, village)
+  commission_orders.look_again()
+  commission_orders.change(commission, village)
   needle.report(news)
 }

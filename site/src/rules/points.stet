@@ -3,7 +3,7 @@
 import ./plots { Plot }
 
 part proofs/crossings
-part proofs/orders
+part proofs/sorting
 
 // A crossing's scale is the sum of two offsets, and each of those is the sum of two products.
 const last_line = plots.plots_across - 1

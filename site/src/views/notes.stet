@@ -5,8 +5,8 @@ import ../cloth
 import ../needle
 import ../reordering
 import ../replay
-import ./order { Order }
 import ./residents { Census, Residents }
+import ./stitching_order { StitchingOrder }
 
 table Topic | label: Str {
   residents | "Residents"
@@ -57,7 +57,7 @@ pub view BackNotes() {
   <tabs.Panel id="topics" class="topic">
     match @topic {
       :residents => <Residents/>
-      :order => <Order/>
+      :order => <StitchingOrder/>
     }
   </tabs.Panel>
 }

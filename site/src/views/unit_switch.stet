@@ -1,13 +1,15 @@
 // The switch between centimeters and inches.
 import ../bests
 import ../cloth
+import ../commission_orders
 import ../measure
-import ../orders
 import ../rules/units { Unit }
 
 pub view UnitSwitch() {
   // Switching saves no village, order or best.
-  claim cloth.save_own never called and orders.write never called and bests.save never called
+  claim cloth.save_own never called
+    and commission_orders.write never called
+    and bests.save never called
 
   <div class="units segmented" role="group" aria-label="Measure thread in">
     for unit in Unit.all {

@@ -1,9 +1,9 @@
 // The commission that's in the hoop.
 import icons { Icon }
 import ../bests
+import ../commission_orders
 import ../commissioning
 import ../measure
-import ../orders
 import ../rules/commissions { Commission }
 import ../rules/restitching { used_mm }
 import ../words
@@ -16,7 +16,7 @@ fn leave() {
 
 pub view Wish(commission: Commission) {
   // This is the whole village, even while a replay shows part of it.
-  live village = orders.village_of(commission)
+  live village = commission_orders.village_of(commission)
   live missed = commission.missed_by(@village)
 
   <section id="wish" class="wish" aria-label="Commission">

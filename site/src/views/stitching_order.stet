@@ -5,7 +5,7 @@ import ../reordering
 import ../words
 import ./embroidery { Swatch }
 
-pub view Order() {
+pub view StitchingOrder() {
   live placements = cloth.sampler.placements
 
   <p>
