@@ -3,7 +3,7 @@ import ./cloth
 import ./measure
 import ./needle
 import ./rules/plots { Plot }
-import ./rules/restitching { used_mm }
+import ./rules/restitching
 import ./rules/sampler { Sampler }
 import ./words
 
@@ -34,7 +34,7 @@ pub fn give_turn(plot: Plot, turn: Size) {
 
 pub fn adopt(next: Sampler, if_unchanged: Str) {
   is_unchanged = next.strands() == cloth.sampler.strands()
-  extra_mm = used_mm(next) - used_mm(cloth.sampler)
+  extra_mm = next.used_mm() - cloth.sampler.used_mm()
   cloth.mount(next)
   needle.report(if is_unchanged { if_unchanged } else { words.reordering(extra_mm, measure.unit) })
 }

@@ -126,7 +126,7 @@ pub fn Commission.solution_in(self, plan: Str) -> Solution? {
 pub fn Solution.used_mm(self) -> Int {
   claim result == Dye.all.sum(dye => @village.thread(dye).used_mm)
 
-  restitching.used_mm(@village)
+  @village.used_mm()
 }
 
 pub fn Solution.earns_rosette(self) -> Bool { @used_mm() <= @commission.least_mm }

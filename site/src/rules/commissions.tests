@@ -1,10 +1,10 @@
 import ./helpers { rerouted, stitched }
 import ./motifs { Dye }
-import ./restitching { with_thread_saved, used_mm }
+import ./restitching { with_thread_saved }
 import ./threads { Placement, needed_mm }
 
 test "no wish is met at the start, or by Save thread" {
-  expect Commission.all.map(it => used_mm(it.start())) == [460, 827, 970, 917, 1083, 1702]
+  expect Commission.all.map(it => it.start().used_mm()) == [460, 827, 970, 917, 1083, 1702]
   for commission in Commission.all {
     expect not commission.missed_by(commission.start()).is_empty()
     expect not commission.missed_by(with_thread_saved(commission.start())).is_empty()
@@ -23,7 +23,7 @@ table shortest_route(commission: Commission) -> Str {
 test "each wish can be met with the least thread that's given for it" {
   for commission in Commission.all {
     village = rerouted(commission.start(), shortest_route(commission))
-    expect commission.missed_by(village) == [] and used_mm(village) == commission.least_mm
+    expect commission.missed_by(village) == [] and village.used_mm() == commission.least_mm
   }
 }
 

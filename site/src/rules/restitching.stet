@@ -158,7 +158,7 @@ pub fn with_thread_saved(sampler: Sampler) -> Sampler {
 
 fn shortened(sampler: Sampler) -> Sampler? {
   claim if result is some(shorter) {
-    is_permutation(shorter.placements, sampler.placements) and used_mm(shorter) < used_mm(sampler)
+    is_permutation(shorter.placements, sampler.placements) and shorter.used_mm() < sampler.used_mm()
   }
 
   by_color = sampler.placements.sorted_by(placed => Int(placed.motif.dye))
@@ -168,11 +168,9 @@ fn shortened(sampler: Sampler) -> Sampler? {
       var order = copy by_color
       order[first..last + 1].reverse()
       tried = Sampler.of(order) catch _ { continue }
-      if used_mm(tried) < used_mm(sampler) { return tried }
+      if tried.used_mm() < sampler.used_mm() { return tried }
     }
   }
 
   none
 }
-
-pub fn used_mm(sampler: Sampler) -> Int { Dye.all.sum(dye => sampler.thread(dye).used_mm) }

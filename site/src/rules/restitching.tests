@@ -9,7 +9,7 @@ test "unpicking gives the thread back, and joins up what's left" {
 test "any motif can be unpicked, however little thread is left" (seed: u64, tries: u8) {
   sampler = scattered(seed, tries)
   for placed in sampler.placements {
-    expect used_mm(without(sampler, placed.plot)) <= used_mm(sampler) - placed.motif.thread_mm
+    expect without(sampler, placed.plot).used_mm() <= sampler.used_mm() - placed.motif.thread_mm
   }
 }
 
@@ -32,7 +32,7 @@ test "shuffling changes the back and leaves the front" {
 }
 
 test "Save thread takes the zigzag out of a row" {
-  expect used_mm(with_thread_saved(stitched("hedge A4 H4 pond D6 hedge B4 G4 C4")))
+  expect with_thread_saved(stitched("hedge A4 H4 pond D6 hedge B4 G4 C4")).used_mm()
     == 5 * 30 + 140 + 60
 }
 

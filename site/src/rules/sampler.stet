@@ -55,6 +55,9 @@ pub fn Sampler.thread(self, dye: Dye) -> read Thread {
   @threads[Int(dye)]
 }
 
+// The thread that the whole village takes, of all colors.
+pub fn Sampler.used_mm(self) -> Int { Dye.all.sum(dye => @thread(dye).used_mm) }
+
 pub fn Sampler.strands(self) -> List<Strand> {
   claim every strand: Strand {
     result.has(strand) == Dye.all.any(dye => @thread(dye).strands().has(strand))

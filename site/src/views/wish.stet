@@ -5,7 +5,6 @@ import ../commission_orders
 import ../commissioning
 import ../measure
 import ../rules/commissions { Commission }
-import ../rules/restitching { used_mm }
 import ../words
 import ./standing { Standing }
 
@@ -22,7 +21,7 @@ pub view Wish(commission: Commission) {
   <section id="wish" class="wish" aria-label="Commission">
     <div class="heading">
       <h2>{commission.label}</h2>
-      <p class="used">"{words.length(used_mm(@village), measure.unit)} of thread"</p>
+      <p class="used">"{words.length(@village.used_mm(), measure.unit)} of thread"</p>
     </div>
     <ul aria-label="Wish" aria-live="polite">
       for i, part in commission.wish() key i {
