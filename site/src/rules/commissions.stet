@@ -4,9 +4,9 @@ import ./motifs { Dye }
 import ./plans
 import ./points { Point }
 import ./restitching { are_same_motifs }
-import ./roads
 import ./sampler { Sampler }
 import ./species { Species }
+import ./strand_map
 
 // One part of a wish.
 pub type Part = all_housed | no_vacant_space | no_dark_space | no_tangle | resident(Species)
@@ -72,7 +72,7 @@ spec fn is_granted(part: Part, village: Sampler) -> Bool {
     :all_housed => underside.settled.homes.size == village.placements.size / 3
     :no_vacant_space => underside.settled.vacant.size == 0
     :no_dark_space => underside.dark.size == 0
-    :no_tangle => every point: Point { not roads.is_tangle(point, village.strands()) }
+    :no_tangle => every point: Point { not strand_map.is_tangle(point, village.strands()) }
     :resident(kind) => any home in underside.settled.homes { Species.living_in(home) == kind }
   }
 }
@@ -95,8 +95,8 @@ fn holds(part: Part, village: Sampler) -> Bool {
     :no_vacant_space => underside.settled.vacant.is_empty()
     :no_dark_space => underside.dark.is_empty()
     :no_tangle => {
-      tangles = roads.tangles(village.strands())
-      prove tangles.is_empty() or roads.is_tangle(tangles[0], village.strands())
+      tangles = strand_map.tangles(village.strands())
+      prove tangles.is_empty() or strand_map.is_tangle(tangles[0], village.strands())
       tangles.is_empty()
     }
     :resident(kind) => underside.settled.homes.any(home => Species.living_in(home) == kind)

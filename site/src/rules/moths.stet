@@ -1,9 +1,9 @@
 // How many moths come, and where they settle.
 import ./plots { Plot }
 import ./points { Point, area_within, sides_of }
-import ./roads { are_apart, share_a_side }
 import ./sampler { Sampler }
 import ./spaces { Space, Survey, has_outline, is_empty_space }
+import ./strand_map { are_apart, share_a_side }
 
 pub const motifs_per_moth = 3
 

@@ -2,8 +2,8 @@
 import ./motifs { Dye }
 import ./plots { Plot }
 import ./points { Point }
-import ./roads { is_block, keeps_strands_out, passes_through }
 import ./sampler { Sampler }
+import ./strand_map { is_block, keeps_strands_out, passes_through }
 import ./threads { Strand }
 
 // Areas are in square micrometers.
@@ -77,7 +77,7 @@ pub fn survey(sampler: Sampler) -> Survey {
     if is_empty_space(corners, sampler) { has_outline(result.empty, corners) }
   }
 
-  claim roads.are_apart(result.empty.map(space => space.corners))
+  claim strand_map.are_apart(result.empty.map(space => space.corners))
   claim every space in result.empty { is_empty_space(space.corners, sampler) }
 
   // No space that a moth could have is called dark.
@@ -86,17 +86,17 @@ pub fn survey(sampler: Sampler) -> Survey {
   }
 
   strands = sampler.strands()
-  outlines = roads.outlines(strands)
+  outlines = strand_map.outlines(strands)
   clear = outlines.filter(corners => not is_dark(corners, sampler))
   prove every corners: List<Point> {
-    if is_empty_space(corners, sampler) { roads.is_among(corners, clear) }
+    if is_empty_space(corners, sampler) { strand_map.is_among(corners, clear) }
   } by {
     if outlines.first_where(it => points.are_one_outline(corners, it)) is some(found) {
       points.any_corner_can_come_first(corners, found)
     }
   }
 
-  prove roads.are_apart(clear)
+  prove strand_map.are_apart(clear)
   Survey {
     empty: clear.map(corners => enclose(corners, strands)),
     dark: outlines.filter(corners => not clear.has(corners)),
@@ -147,8 +147,8 @@ fn enclose(corners: [Point], strands: [Strand]) -> Space {
   claim keeps_strands_out(points.sides_of(corners), strands)
   claim has_true_colors(result, strands) and result.area == points.area_within(corners)
 
-  proof roads.circuit_keeps_to_the_strands(points.sides_of(corners), strands)
-  proof roads.circuit_keeps_strands_out(points.sides_of(corners), strands)
+  proof strand_map.circuit_keeps_to_the_strands(points.sides_of(corners), strands)
+  proof strand_map.circuit_keeps_strands_out(points.sides_of(corners), strands)
   walls = points.sides(corners).map(((from, to)) => dyes_along(from, to, strands))
   Space { corners, walls, area: points.signed_area(corners) }
 }

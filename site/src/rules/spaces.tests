@@ -56,7 +56,7 @@ test "a knot is blamed once, wherever it is within the outer wall" {
 test "three strands that cross at one place make one tangle and no space" {
   plan = "hedge C3 D4 pond D3 C4 lane B3 E4"
   expect surveyed(plan) == ([], 0)
-  expect roads.tangles(stitched(plan).strands()).size == 1
+  expect strand_map.tangles(stitched(plan).strands()).size == 1
 }
 
 test "a wall has every color that runs along it, whichever is first in the workbox" {

@@ -6,7 +6,7 @@ pub const skein_mm = 1200
 
 pub data Placement { motif: Motif, plot: Plot }
 
-// A straight run of thread behind the cloth, from one motif to the next.
+// A straight run of thread behind the cloth, from one motif to the next. The page calls it a road.
 pub data Strand { dye: Dye, from: Plot, to: Plot }
 
 // What a thread takes to stitch these motifs in this order, and to travel between them.

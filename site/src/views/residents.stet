@@ -1,16 +1,17 @@
 // The figures for the back of the cloth, and who lives where.
 import ../replay
-import ../rules/roads
+import ../rules/strand_map
 import ../settlement { Home }
 import ../words
 import ./moth { Moth }
 
+// What the page calls a road is a whole strand, however many others cross it.
 pub view Census() {
   strands = replay.shown.strands()
 
   <dl class="census">
     <div><dt>"Roads"</dt><dd>{strands.size}</dd></div>
-    <div><dt>"Tangles"</dt><dd>{roads.tangles(strands).size}</dd></div>
+    <div><dt>"Tangles"</dt><dd>{strand_map.tangles(strands).size}</dd></div>
     <div><dt>"Hammocks"</dt><dd>{settlement.homes.size}</dd></div>
   </dl>
 }

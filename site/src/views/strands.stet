@@ -1,8 +1,8 @@
 // The threads behind the cloth, for use inside an <svg>. They're placed as seen from the front.
 import ../art/paths { Spot }
 import ../rules/motifs { Dye }
-import ../rules/roads
 import ../rules/sampler { Sampler }
+import ../rules/strand_map
 
 fn route(sampler: Sampler, dye: Dye) -> Text {
   paths.through(sampler.thread(dye).stops.map(stop => Spot.in_plot(stop.plot)))
@@ -42,7 +42,7 @@ pub view Strands(sampler: Sampler, standing_out: Dye? = none) {
 }
 
 pub view Tangles(sampler: Sampler) {
-  for i, point in roads.tangles(sampler.strands()) key i {
+  for i, point in strand_map.tangles(sampler.strands()) key i {
     <path
       class="tangle"
       transform="{Spot.of(point).translation()} rotate({i * 67})"
@@ -51,7 +51,7 @@ pub view Tangles(sampler: Sampler) {
   }
 }
 
-// A glowworm walks each road from its first motif to its last.
+// A glowworm walks each thread from its first motif to its last.
 pub view Glowworms(sampler: Sampler) {
   for dye in Dye.all {
     thread = sampler.thread(dye)

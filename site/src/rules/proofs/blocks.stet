@@ -1,5 +1,5 @@
 // Why every block is found, and none is found twice.
-part of roads
+part of strand_map
 
 // Each circuit is walked whole or not at all, and those that were walked and are blocks were found.
 spec fn is_tally(walked: [Side], found: [List<Point>], strands: [Strand]) -> Bool {
@@ -53,7 +53,7 @@ proof fn all_the_way_round(a: [Side], b: [Side], start: Int) {
   prove every i in 0..a.size { b.has(a[i]) }
 }
 
-proof fn a_road_is_on_one_circuit(a: [Side], b: [Side], strands: [Strand]) {
+proof fn a_stretch_is_on_one_circuit(a: [Side], b: [Side], strands: [Strand]) {
   require is_circuit(a, strands), is_circuit(b, strands), share_a_side(a, b)
   claim has_all(a, b) and has_all(b, a) and is_permutation(a, b)
 
@@ -98,7 +98,7 @@ proof fn tally_a_circuit(
   prove every corners: List<Point> { is_tallied(corners, now_walked, now_found, strands) } by {
     if is_circuit(sides_of(corners), strands)
         and share_a_side(sides_of(corners), sides_of(latest)) {
-      a_road_is_on_one_circuit(sides_of(corners), sides_of(latest), strands)
+      a_stretch_is_on_one_circuit(sides_of(corners), sides_of(latest), strands)
       points.any_corner_can_come_first(corners, latest)
     }
   }
@@ -107,7 +107,7 @@ proof fn tally_a_circuit(
 proof fn full_tally_has_every_block(walked: [Side], found: [List<Point>], strands: [Strand]) {
   require is_tally(walked, found, strands)
   require every side: Side {
-    if is_road(side.0, side.1, strands) { walked.has(side) }
+    if is_stretch(side.0, side.1, strands) { walked.has(side) }
   }
 
   claim every corners in found { is_block(corners, strands) }
@@ -115,7 +115,7 @@ proof fn full_tally_has_every_block(walked: [Side], found: [List<Point>], strand
   claim every corners: List<Point> {
     if is_block(corners, strands) { is_among(corners, found) }
   } by {
-    circuit_keeps_to_the_roads(sides_of(corners), strands)
+    circuit_keeps_to_the_stretches(sides_of(corners), strands)
     prove walked.has(sides_of(corners)[0])
     prove is_tallied(corners, walked, found, strands)
   }

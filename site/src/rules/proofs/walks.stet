@@ -1,29 +1,29 @@
-// Why a walk keeps to the roads, lets no strand in, and comes back to where it began.
-part of roads
+// Why a walk keeps to the stretches, lets no strand in, and comes back to where it began.
+part of strand_map
 
-spec fn is_map_of(map: RoadMap, strands: [Strand]) -> Bool {
+spec fn is_map_of(map: StrandMap, strands: [Strand]) -> Bool {
   are_clockwise(map)
     and (every a: Point {
-      every b: Point { leads(map, a, b) == is_road(a, b, strands) }
+      every b: Point { leads(map, a, b) == is_stretch(a, b, strands) }
     })
-    and every strand in strands { is_paved(strand, strands) }
+    and every strand in strands { is_mapped(strand, strands) }
 }
 
-// Whichever way the strand leaves a junction, so does a road.
-spec fn is_paved(strand: Strand, strands: [Strand]) -> Bool {
+// Whichever way the strand leaves a junction, so does a stretch.
+spec fn is_mapped(strand: Strand, strands: [Strand]) -> Bool {
   opaque
   every from: Point {
     every to: Point {
       if is_junction(from, strands) and from != to and runs_along(strand, from, to) {
-        has_road_toward(from, to, strands)
+        has_stretch_toward(from, to, strands)
       }
     }
   }
 }
 
-spec fn has_road_toward(from: Point, to: Point, strands: [Strand]) -> Bool {
+spec fn has_stretch_toward(from: Point, to: Point, strands: [Strand]) -> Bool {
   any exit: Point {
-    is_road(from, exit, strands) and are_one_direction(from, exit, to)
+    is_stretch(from, exit, strands) and are_one_direction(from, exit, to)
   }
 }
 
@@ -31,14 +31,14 @@ spec fn are_one_direction(from: Point, a: Point, b: Point) -> Bool {
   not from.sees_first(a, b) and not from.sees_first(b, a)
 }
 
-proof fn strand_is_paved(along: [Point], strand: Strand, strands: [Strand]) {
+proof fn strand_is_mapped(along: [Point], strand: Strand, strands: [Strand]) {
   require strands.has(strand), lists_junctions(along, strand, strands)
-  claim is_paved(strand, strands)
+  claim is_mapped(strand, strands)
 
   prove every from: Point {
     every to: Point {
       if is_junction(from, strands) and from != to and runs_along(strand, from, to) {
-        has_road_toward(from, to, strands)
+        has_stretch_toward(from, to, strands)
       }
     }
   } by {
@@ -55,7 +55,7 @@ proof fn neighbor_is_on_the_way(
 ) {
   require strands.has(strand), lists_junctions(along, strand, strands)
   require is_junction(from, strands), from != to, runs_along(strand, from, to)
-  claim has_road_toward(from, to, strands)
+  claim has_stretch_toward(from, to, strands)
 
   (first, last) = (Point.of(strand.from), Point.of(strand.to))
   ends_are_junctions(strand, strands)
@@ -63,10 +63,10 @@ proof fn neighbor_is_on_the_way(
   prove along.has(first) and along.has(last) and along.has(from)
   if along.find(from) is some(i) {
     next = if from.comes_before(to) { i + 1 } else { i - 1 }
-    road_joins_neighbors(along, strand, strands, i, next)
+    stretch_joins_neighbors(along, strand, strands, i, next)
     prove along.has(along[next])
     points.same_way_along_a_run(first, last, from, along[next], to)
-    prove is_road(from, along[next], strands) and are_one_direction(from, along[next], to)
+    prove is_stretch(from, along[next], strands) and are_one_direction(from, along[next], to)
   }
 }
 
@@ -81,21 +81,21 @@ proof fn ends_are_junctions(strand: Strand, strands: [Strand]) {
   points.run_includes_its_ends(first, last)
 }
 
-proof fn road_runs_both_ways(from: Point, to: Point, strands: [Strand]) {
-  require is_road(from, to, strands)
-  claim is_road(to, from, strands) and from != to and is_junction(to, strands)
+proof fn stretch_runs_both_ways(from: Point, to: Point, strands: [Strand]) {
+  require is_stretch(from, to, strands)
+  claim is_stretch(to, from, strands) and from != to and is_junction(to, strands)
 
   prove every point: Point { point.is_between(from, to) == point.is_between(to, from) } by {
     points.run_is_reversible(from, to, point)
   }
 }
 
-proof fn roads_part_ways(from: Point, a: Point, b: Point, strands: [Strand]) {
-  require is_road(from, a, strands), is_road(from, b, strands)
+proof fn stretches_part_ways(from: Point, a: Point, b: Point, strands: [Strand]) {
+  require is_stretch(from, a, strands), is_stretch(from, b, strands)
   claim are_one_direction(from, a, b) == (a == b)
   claim not (from.sees_first(a, b) and from.sees_first(b, a))
 
-  unfold is_road(from, b, strands)
+  unfold is_stretch(from, b, strands)
   points.only_one_direction_ties(from, a, b)
 }
 
@@ -117,16 +117,16 @@ proof fn previous_exit_is_sharpest(
   strands: [Strand],
 ) {
   require is_clockwise(corner, exits),
-    every exit: Point { exits.has(exit) == is_road(corner, exit, strands) }
-  require every strand in strands { is_paved(strand, strands) }
+    every exit: Point { exits.has(exit) == is_stretch(corner, exit, strands) }
+  require every strand in strands { is_mapped(strand, strands) }
   require 0 <= onward < exits.size, back == points.next_round(onward, exits.size)
   claim is_sharpest_turn(exits[back], corner, exits[onward], strands)
 
   (from, to) = (exits[back], exits[onward])
   prove exits.has(from) and exits.has(to)
-  road_runs_both_ways(corner, from, strands)
-  road_runs_both_ways(from, corner, strands)
-  roads_part_ways(corner, from, to, strands)
+  stretch_runs_both_ways(corner, from, strands)
+  stretch_runs_both_ways(from, corner, strands)
+  stretches_part_ways(corner, from, to, strands)
   prove every exit in exits { not is_in_corner(exit, from, corner, to) }
   prove every point: Point {
     if point != corner and are_joined(corner, point, strands) {
@@ -134,17 +134,17 @@ proof fn previous_exit_is_sharpest(
     }
   } by {
     if strands.first_where(it => runs_along(it, corner, point)) is some(strand) {
-      unfold is_paved(strand, strands)
+      unfold is_mapped(strand, strands)
     }
 
-    prove has_road_toward(corner, point, strands)
+    prove has_stretch_toward(corner, point, strands)
     if exits.first_where(it => are_one_direction(corner, it, point)) is some(exit) {
       corner_goes_by_direction(exit, point, from, corner, to)
     }
   }
 }
 
-// A road leads on to just one road, and just one leads on to it.
+// A stretch leads on to just one stretch, and just one leads on to it.
 proof fn turns_pair_off(
   a: Point,
   b: Point,
@@ -159,27 +159,27 @@ proof fn turns_pair_off(
 
   unfold is_sharpest_turn(a, corner, after_a, strands)
   unfold is_sharpest_turn(b, corner, after_b, strands)
-  road_runs_both_ways(a, corner, strands)
-  road_runs_both_ways(b, corner, strands)
-  road_is_on_a_strand(corner, a, strands)
-  road_is_on_a_strand(corner, b, strands)
-  road_is_on_a_strand(corner, after_a, strands)
-  road_is_on_a_strand(corner, after_b, strands)
-  roads_part_ways(corner, a, b, strands)
-  roads_part_ways(corner, after_a, after_b, strands)
+  stretch_runs_both_ways(a, corner, strands)
+  stretch_runs_both_ways(b, corner, strands)
+  stretch_is_on_a_strand(corner, a, strands)
+  stretch_is_on_a_strand(corner, b, strands)
+  stretch_is_on_a_strand(corner, after_a, strands)
+  stretch_is_on_a_strand(corner, after_b, strands)
+  stretches_part_ways(corner, a, b, strands)
+  stretches_part_ways(corner, after_a, after_b, strands)
 }
 
-proof fn road_is_on_a_strand(from: Point, to: Point, strands: [Strand]) {
-  require is_road(from, to, strands)
+proof fn stretch_is_on_a_strand(from: Point, to: Point, strands: [Strand]) {
+  require is_stretch(from, to, strands)
   claim from != to and are_joined(from, to, strands)
 
-  unfold is_road(from, to, strands)
+  unfold is_stretch(from, to, strands)
 }
 
-// A walk so far, which has taken no road twice.
+// A walk so far, which has taken no stretch twice.
 spec fn is_trail(trail: [Side], strands: [Strand]) -> Bool {
   trail.all_distinct(it => it)
-    and (every side in trail { is_road(side.0, side.1, strands) })
+    and (every side in trail { is_stretch(side.0, side.1, strands) })
     and every i in 1..trail.size { leads_on(trail[i - 1], trail[i], strands) }
 }
 
@@ -202,7 +202,7 @@ proof fn closed_trail_is_a_circuit(trail: [Side], corners: [Point], strands: [St
   unfold is_circuit(trail, strands)
 }
 
-spec fn all_roads(map: RoadMap) -> [Side] {
+spec fn all_stretches(map: StrandMap) -> [Side] {
   opaque
 
   claim every side: Side {
@@ -217,9 +217,9 @@ pub proof fn circuit_keeps_to_the_strands(sides: [Side], strands: [Strand]) {
   claim every side in sides { are_joined(side.0, side.1, strands) }
 }
 
-proof fn circuit_keeps_to_the_roads(sides: [Side], strands: [Strand]) {
+proof fn circuit_keeps_to_the_stretches(sides: [Side], strands: [Strand]) {
   require is_circuit(sides, strands)
-  claim sides.size > 0 and every side in sides { is_road(side.0, side.1, strands) }
+  claim sides.size > 0 and every side in sides { is_stretch(side.0, side.1, strands) }
 
   unfold is_circuit(sides, strands)
 }
@@ -229,7 +229,7 @@ pub proof fn circuit_keeps_strands_out(sides: [Side], strands: [Strand]) {
   claim keeps_strands_out(sides, strands)
 
   prove every side in sides { is_uncut(side.0, side.1, strands) } by {
-    road_is_uncut(side.0, side.1, strands)
+    stretch_is_uncut(side.0, side.1, strands)
   }
 
   prove every i, (from, corner) in sides {
@@ -237,8 +237,8 @@ pub proof fn circuit_keeps_strands_out(sides: [Side], strands: [Strand]) {
   }
 }
 
-proof fn road_is_uncut(from: Point, to: Point, strands: [Strand]) {
-  require is_road(from, to, strands)
+proof fn stretch_is_uncut(from: Point, to: Point, strands: [Strand]) {
+  require is_stretch(from, to, strands)
   claim every strand in strands {
     every point: Point {
       if points.is_partway(point, from, to) and passes_through(strand, point) {
@@ -246,23 +246,23 @@ proof fn road_is_uncut(from: Point, to: Point, strands: [Strand]) {
       }
     }
   } by {
-    road_runs_both_ways(from, to, strands)
+    stretch_runs_both_ways(from, to, strands)
 
-    // The strand reaches both ends, since the road can be taken from either.
-    strand_on_a_road_reaches_its_start(from, to, point, strand, strands)
-    strand_on_a_road_reaches_its_start(to, from, point, strand, strands)
+    // The strand reaches both ends, since the stretch can be taken from either.
+    strand_on_a_stretch_reaches_its_start(from, to, point, strand, strands)
+    strand_on_a_stretch_reaches_its_start(to, from, point, strand, strands)
   }
 }
 
-// If it crossed the road or ended on it, there would be a junction there.
-proof fn strand_on_a_road_reaches_its_start(
+// If it crossed the stretch or ended on it, there would be a junction there.
+proof fn strand_on_a_stretch_reaches_its_start(
   from: Point,
   to: Point,
   point: Point,
   strand: Strand,
   strands: [Strand],
 ) {
-  require is_road(from, to, strands), strands.has(strand)
+  require is_stretch(from, to, strands), strands.has(strand)
   require points.is_partway(point, from, to), passes_through(strand, point)
   claim passes_through(strand, from)
 

@@ -1,7 +1,7 @@
-// Why the map has every road and no others.
-part of roads
+// Why the map has every stretch and no others.
+part of strand_map
 
-spec fn leads(map: RoadMap, from: Point, to: Point) -> Bool {
+spec fn leads(map: StrandMap, from: Point, to: Point) -> Bool {
   map.get(from) is some(exits) and exits.has(to)
 }
 
@@ -11,7 +11,7 @@ spec fn is_clockwise(center: Point, exits: [Point]) -> Bool {
     and exits.sorted((a, b) => center.sees_first(a, b))
 }
 
-spec fn are_clockwise(map: RoadMap) -> Bool {
+spec fn are_clockwise(map: StrandMap) -> Bool {
   every center, exits in map { is_clockwise(center, exits) }
 }
 
@@ -51,10 +51,16 @@ proof fn can_sort_round(center: Point, exits: [Point]) {
   }
 }
 
-proof fn road_joins_neighbors(along: [Point], strand: Strand, strands: [Strand], i: Int, j: Int) {
+proof fn stretch_joins_neighbors(
+  along: [Point],
+  strand: Strand,
+  strands: [Strand],
+  i: Int,
+  j: Int,
+) {
   require strands.has(strand), lists_junctions(along, strand, strands)
   require 0 <= i < along.size, 0 <= j < along.size
-  claim is_road(along[i], along[j], strands) == ((i - j).abs() == 1)
+  claim is_stretch(along[i], along[j], strands) == ((i - j).abs() == 1)
 
   (a, b) = (along[i], along[j])
   prove every point: Point {
@@ -63,11 +69,11 @@ proof fn road_joins_neighbors(along: [Point], strand: Strand, strands: [Strand],
     points.stretch_of_a_run(Point.of(strand.from), Point.of(strand.to), a, b, point)
   }
 
-  unfold is_road(a, b, strands)
+  unfold is_stretch(a, b, strands)
   if (i - j).abs() > 1 { prove points.is_partway(along[min(i, j) + 1], a, b) }
 }
 
-proof fn roads_join_neighbors(
+proof fn stretches_join_neighbors(
   along: [Point],
   strand: Strand,
   strands: [Strand],
@@ -75,9 +81,9 @@ proof fn roads_join_neighbors(
   b: Point,
 ) {
   require strands.has(strand), lists_junctions(along, strand, strands)
-  claim are_neighbors(along, a, b) == (is_road(a, b, strands) and runs_along(strand, a, b))
+  claim are_neighbors(along, a, b) == (is_stretch(a, b, strands) and runs_along(strand, a, b))
 
   if along.find(a) is some(i) and along.find(b) is some(j) {
-    road_joins_neighbors(along, strand, strands, i, j)
+    stretch_joins_neighbors(along, strand, strands, i, j)
   }
 }

@@ -1,14 +1,15 @@
-// The strands as a map of roads, with a junction wherever they cross, touch or end. The
-// definitions that the claims use come first, and the code begins at `tangles`.
+// The strands as a map, with a junction wherever they cross, touch or end, and a stretch from each
+// junction to the next. The definitions that the claims use come first, and the code begins at
+// `tangles`.
 import ./points { Point, Side, sides_of }
 import ./threads { Strand }
 
-part proofs/road_map
+part proofs/stretches
 part proofs/walks
 part proofs/blocks
 
-// For each junction, the next junction along each road that leaves it, in clockwise order.
-type RoadMap = Map<Point, List<Point>>
+// For each junction, the next junction along each stretch that leaves it, in clockwise order.
+type StrandMap = Map<Point, List<Point>>
 
 spec fn cross_at(point: Point, a: Strand, b: Strand) -> Bool {
   points.is_crossing(point, a.from, a.to, b.from, b.to)
@@ -35,8 +36,8 @@ pub spec fn are_joined(from: Point, to: Point, strands: [Strand]) -> Bool {
   any strand in strands { runs_along(strand, from, to) }
 }
 
-// A road is a stretch of a strand, from one junction to the very next.
-spec fn is_road(from: Point, to: Point, strands: [Strand]) -> Bool {
+// A stretch is part of a strand, from one junction to the very next.
+spec fn is_stretch(from: Point, to: Point, strands: [Strand]) -> Bool {
   opaque
   from != to
     and is_junction(from, strands)
@@ -66,11 +67,11 @@ spec fn is_clear_corner(from: Point, corner: Point, to: Point, strands: [Strand]
   }
 }
 
-// Two roads meet at this corner, and no strand leaves it between them.
+// Two stretches meet at this corner, and no strand leaves it between them.
 spec fn is_sharpest_turn(from: Point, corner: Point, to: Point, strands: [Strand]) -> Bool {
   opaque
-  is_road(from, corner, strands)
-    and is_road(corner, to, strands)
+  is_stretch(from, corner, strands)
+    and is_stretch(corner, to, strands)
     and is_clear_corner(from, corner, to, strands)
 }
 
@@ -78,7 +79,7 @@ spec fn leads_on(side: Side, next: Side, strands: [Strand]) -> Bool {
   side.1 == next.0 and is_sharpest_turn(side.0, side.1, next.1, strands)
 }
 
-// A walk that goes once round some roads, and has no strand coming off them on its right.
+// A walk that goes once round some stretches, and has no strand coming off them on its right.
 pub spec fn is_circuit(sides: [Side], strands: [Strand]) -> Bool {
   opaque
   sides.size > 0 and sides.all_distinct(it => it) and every i, side in sides {
@@ -86,7 +87,8 @@ pub spec fn is_circuit(sides: [Side], strands: [Strand]) -> Bool {
   }
 }
 
-// A circuit that goes clockwise has its inside on the right, so no strand comes in off its roads.
+// A circuit that goes clockwise has its inside on the right, so no strand comes in off its
+// stretches.
 pub spec fn is_block(corners: [Point], strands: [Strand]) -> Bool {
   is_circuit(sides_of(corners), strands) and points.area_within(corners) > 0
 }
@@ -159,7 +161,7 @@ pub fn outlines(strands: [Strand]) -> List<List<Point>> {
 
   claim are_apart(result)
 
-  map = road_map(strands)
+  map = map_of(strands)
   var walked = Set<Side>(), found = List<List<Point>>()
   for start, exits in map {
     invariant is_tally(walked.keys(), found, strands)
@@ -182,7 +184,7 @@ pub fn outlines(strands: [Strand]) -> List<List<Point>> {
       cross_off(edit walked, points.sides(corners))
       proof tally_a_circuit(so_far, found, corners, walked.keys(), strands)
 
-      // A walk round the outside of some roads goes counterclockwise, or encloses nothing.
+      // A walk round the outside of some stretches goes counterclockwise, or encloses nothing.
       if points.signed_area(corners) > 0 { found.push(corners) }
     }
   }
@@ -199,14 +201,14 @@ fn cross_off(edit walked: Set<Side>, sides: [Side]) {
   for side in sides { walked.add(side) }
 }
 
-// Takes the sharpest right turn at every junction, until it's back on the road that it began on.
+// Takes the sharpest right turn at every junction, until it's back on the stretch that it began on.
 fn walk_round(
-  map: RoadMap,
+  map: StrandMap,
   start: Point,
   exit: Point,
   strands: ProofOnly<List<Strand>>,
 ) -> List<Point> {
-  proved require is_map_of(map, strands), is_road(start, exit, strands)
+  proved require is_map_of(map, strands), is_stretch(start, exit, strands)
   claim is_circuit(sides_of(result), strands) and sides_of(result).has((start, exit))
   claim never panics
   claim terminates
@@ -217,9 +219,9 @@ fn walk_round(
     invariant trail.size == corners.size + 1 and is_trail(trail, strands)
     invariant trail[0] == (start, exit) and trail[corners.size] == (from, to)
     invariant every i, corner in corners { corner == trail[i].0 }
-    decreases max(all_roads(map).size - corners.size, 0)
+    decreases max(all_stretches(map).size - corners.size, 0)
 
-    proof pigeonhole(trail, it => it, all_roads(map))
+    proof pigeonhole(trail, it => it, all_stretches(map))
     corners.push(from)
     (from, to) = (to, turn_right(map, from, to, strands))
     if from == start and to == exit {
@@ -232,12 +234,12 @@ fn walk_round(
   }
 }
 
-fn turn_right(map: RoadMap, from: Point, to: Point, strands: ProofOnly<List<Strand>>) -> Point {
-  proved require is_map_of(map, strands), is_road(from, to, strands)
+fn turn_right(map: StrandMap, from: Point, to: Point, strands: ProofOnly<List<Strand>>) -> Point {
+  proved require is_map_of(map, strands), is_stretch(from, to, strands)
   claim is_sharpest_turn(from, to, result, strands)
   claim never panics
 
-  proof road_runs_both_ways(from, to, strands)
+  proof stretch_runs_both_ways(from, to, strands)
   prove leads(map, to, from)
   exits = map.get(to) else never
   way_back = exits.find(from) else never
@@ -246,17 +248,17 @@ fn turn_right(map: RoadMap, from: Point, to: Point, strands: ProofOnly<List<Stra
   exits[onward]
 }
 
-fn road_map(strands: [Strand]) -> RoadMap {
+fn map_of(strands: [Strand]) -> StrandMap {
   claim is_map_of(result, strands)
 
   junctions = junctions_of(strands)
-  var map = RoadMap()
+  var map = StrandMap()
   for at, strand in strands {
-    invariant are_clockwise(map) and every i in 0..at { is_paved(strands[i], strands) }
+    invariant are_clockwise(map) and every i in 0..at { is_mapped(strands[i], strands) }
     invariant every a: Point {
       every b: Point {
         leads(map, a, b)
-          == (is_road(a, b, strands) and any i in 0..at { runs_along(strands[i], a, b) })
+          == (is_stretch(a, b, strands) and any i in 0..at { runs_along(strands[i], a, b) })
       }
     }
 
@@ -264,20 +266,20 @@ fn road_map(strands: [Strand]) -> RoadMap {
     prove lists_junctions(along, strand, strands)
     prove every a: Point {
       every b: Point {
-        are_neighbors(along, a, b) == (is_road(a, b, strands) and runs_along(strand, a, b))
+        are_neighbors(along, a, b) == (is_stretch(a, b, strands) and runs_along(strand, a, b))
       }
     } by {
-      roads_join_neighbors(along, strand, strands, a, b)
+      stretches_join_neighbors(along, strand, strands, a, b)
     }
 
-    proof strand_is_paved(along, strand, strands)
+    proof strand_is_mapped(along, strand, strands)
     join_neighbors(edit map, along)
   }
 
   prove every a: Point {
-    every b: Point { leads(map, a, b) == is_road(a, b, strands) }
+    every b: Point { leads(map, a, b) == is_stretch(a, b, strands) }
   } by {
-    unfold is_road(a, b, strands)
+    unfold is_stretch(a, b, strands)
   }
 
   map
@@ -312,7 +314,7 @@ fn in_order_along(strand: Strand, junctions: [Point]) -> List<Point> {
   along
 }
 
-fn join_neighbors(edit map: RoadMap, along: [Point]) {
+fn join_neighbors(edit map: StrandMap, along: [Point]) {
   proved require are_clockwise(map), along.all_distinct(it => it)
   claim are_clockwise(map)
   claim every a: Point {
@@ -327,7 +329,7 @@ fn join_neighbors(edit map: RoadMap, along: [Point]) {
   }
 }
 
-fn add_exit(edit map: RoadMap, from: Point, to: Point) {
+fn add_exit(edit map: StrandMap, from: Point, to: Point) {
   proved require are_clockwise(map), from != to
   claim are_clockwise(map)
   claim every a: Point {
@@ -338,7 +340,7 @@ fn add_exit(edit map: RoadMap, from: Point, to: Point) {
 
   edit exits = map.get_or_insert(from, [])
 
-  // Strands that lie along one another are one road.
+  // Strands that lie along one another are one stretch.
   if exits.has(to) { return }
   exits.push(to)
   proof can_sort_round(from, exits)
