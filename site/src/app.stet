@@ -10,6 +10,7 @@ import ./commission_orders
 import ./earlier
 import ./hoop
 import ./measure
+import ./own_village
 import ./rules/restitching { is_next_step }
 import ./sharing { BrowserCopier, Copier }
 import ./sightings
@@ -30,18 +31,28 @@ claim before cloth.mount(_) { cloth.latest() returned _ }
 // The player's own village only gives way to the next step in their work, unless it's been kept.
 claim before cloth.mount(next) {
   any cloth.latest() returned seen {
-    is_next_step(seen, next) or not cloth.is_own_work(seen) or earlier.keep(seen) returned true
+    is_next_step(seen, next)
+      or not own_village.is_own_work(seen)
+      or earlier.keep(seen) returned true
   }
 }
 
+// Only the cloth's own steps save the village, so no other file can get round those two claims.
+claim never uses own_village.save except [
+  cloth.mount,
+  cloth.mount_order,
+  cloth.step_back,
+  cloth.step_forward,
+]
+
 // A bare cloth and the example are never kept.
-claim before earlier.keep(village) { cloth.is_own_work(village) }
+claim before earlier.keep(village) { own_village.is_own_work(village) }
 
 // A kept village only goes when the player agrees to that.
 claim before earlier.discard(_) { dialog.confirm returned true }
 
 // Nothing that's done in a commission changes the player's own village, or the earlier ones.
-claim before cloth.save_own(_) { cloth.current_commission() returned none }
+claim before own_village.save(_) { cloth.current_commission() returned none }
 claim before earlier.keep(_) { cloth.current_commission() returned none }
 claim before earlier.discard(_) { cloth.current_commission() returned none }
 
@@ -57,7 +68,7 @@ claim before toasts.show(_, _, duration) { duration != 0s }
 
 // Only these write to the browser's storage, and the player is told if one of them can't.
 claim never uses Storage.set except [
-  cloth.save_own,
+  own_village.save,
   earlier.keep,
   earlier.discard,
   commission_orders.write,

@@ -1,13 +1,13 @@
-// Each commission's latest order, which all tabs share, and the steps that led to it in this tab.
+// Each commission's latest order, which all tabs share. Only cloth.stet changes one.
 //
 // Each is saved under a key of its own, so that work on one commission can't erase another's. A
 // slot's key is fixed, so that would take six of them, and a choice among the six at every use.
 import storage
-import extra/undo
 import ./bests
 import ./rules/commissions { Commission }
 import ./rules/plans
 import ./rules/sampler { Sampler }
+import ./undo_steps
 import ./warnings
 
 const key_prefix = "order/"
@@ -17,7 +17,6 @@ data Work {
   // What was saved when this tab last looked. That's older than `village` if a save has failed.
   text: Text? = none,
   is_unreadable: Bool = false,
-  history: undo.History<Sampler> = undo.History<Sampler>.new(),
 }
 
 var works: List<Work> = Commission.all.map(it => Work { village: it.start() })
@@ -34,15 +33,12 @@ task catch_up {
 
 pub fn village_of(commission: Commission) -> Sampler { @works[Int(commission)].village }
 
-pub fn can_undo(commission: Commission) -> Bool { @works[Int(commission)].history.can_undo() }
-
-pub fn can_redo(commission: Commission) -> Bool { @works[Int(commission)].history.can_redo() }
-
-// Takes in other tabs' changes. Undo mustn't erase those, so it starts again from each.
+// Takes in other tabs' changes.
 pub fn look_again() {
   for commission in Commission.all {
     text = Storage.get(:unsent, key_prefix + commission.name)
     if text == @works[Int(commission)].text { continue }
+    undo_steps.forget(commission)
     found = if text is some(plan) { commission.order_in(plan) } else { commission.start() }
     @works[Int(commission)] = Work {
       village: found else commission.start(),
@@ -58,27 +54,9 @@ pub fn look_again() {
   }
 }
 
-// Changes the order, as one step that can be undone.
-pub fn change(commission: Commission, next: Sampler) {
-  require commission.is_own_village(next)
+pub fn save(commission: Commission, village: Sampler) {
+  require commission.is_own_village(village)
 
-  work = village_of(commission)
-  if next == work { return }
-  @works[Int(commission)].history.record(work)
-  save(commission, next)
-}
-
-pub fn step_back(commission: Commission) {
-  var village = village_of(commission)
-  if @works[Int(commission)].history.undo(edit village) { save(commission, village) }
-}
-
-pub fn step_forward(commission: Commission) {
-  var village = village_of(commission)
-  if @works[Int(commission)].history.redo(edit village) { save(commission, village) }
-}
-
-fn save(commission: Commission, village: Sampler) {
   // An order counts however it was reached.
   bests.offer(commission, village)
   write(commission, village)

@@ -1,7 +1,6 @@
 // Taking up a commission, and putting it down again.
 import ./bests
 import ./cloth
-import ./commission_orders
 import ./hoop
 import ./needle
 import ./replay
@@ -42,7 +41,6 @@ pub fn show_best(commission: Commission) {
 
 fn go_to(commission: Commission, village: Sampler, news: Str) {
   rethreading.end()
-  commission_orders.look_again()
-  commission_orders.change(commission, village)
+  cloth.mount_order(commission, village)
   needle.report(news)
 }

@@ -6,6 +6,7 @@ import widgets/dialog
 import widgets/toasts
 import ./cloth
 import ./commissioning
+import ./own_village
 import ./rules/plans
 import ./rules/plots { Plot }
 import ./rules/sampler { Sampler }
@@ -69,7 +70,7 @@ fn village_in(plan: Str, motifs: Str?) -> Sampler? {
 
 // Returns false if the village was wanted, but couldn't be opened.
 fn offer(shared: Sampler) -> Bool {
-  await cloth.wait_for_recovery()
+  await own_village.wait_for_recovery()
 
   // On a slow disk, the player may have taken one up meanwhile.
   if cloth.commission is not none { commissioning.put_down() }

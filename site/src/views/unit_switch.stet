@@ -1,13 +1,13 @@
 // The switch between centimeters and inches.
 import ../bests
-import ../cloth
 import ../commission_orders
 import ../measure
+import ../own_village
 import ../rules/units { Unit }
 
 pub view UnitSwitch() {
   // Switching saves no village, order or best.
-  claim cloth.save_own never called
+  claim own_village.save never called
     and commission_orders.write never called
     and bests.save never called
 

@@ -1,0 +1,82 @@
+// The player's own village, which all tabs share. Only cloth.stet changes it.
+import storage
+import ./rules/plans
+import ./rules/sampler { Sampler }
+import ./undo_steps
+import ./warnings
+
+// A first visit finds a village already begun, so that there's something to turn over.
+const example_plan = """
+  lane D3 D4 D5 tree G2 lane C4 hedge G7 wheat H3 lane B4 beehive B5 E7 hedge F7 cottage B3
+  hedge G6 tree A5 chapel D2 wheat G3 tree C1 windmill F2 cottage C3 pond C6 B6 C7 well E3
+  cottage F5
+  """
+const example = plans.follow(example_plan) else panic("the example keeps the rules")
+
+// Earlier versions saved the village here, where a crash can take the last minute of it.
+live saved_before =
+  storage.slot("village", plans.write(example), from_text: checked_plan, to_text: plain_plan)
+
+live saved = storage.slot(
+  "village",
+  @saved_before.value,
+  area: :unsent,
+  from_text: checked_plan,
+  to_text: plain_plan,
+  shows_notice: false,
+  on.outside_change: undo_steps.forget(none),
+)
+
+pub live village = plans.follow(@saved.value) else panic("a plan is checked when it's loaded")
+
+// The older save only matters until there's a newer one.
+live is_unreadable = @saved.is_unreadable or @saved.found is none and @saved_before.is_unreadable
+
+var has_reported = false
+
+task watch_the_save {
+  restart on @is_unreadable
+
+  report_if_unreadable()
+}
+
+fn report_if_unreadable() {
+  if @is_unreadable and not @has_reported {
+    warnings.show(
+      "The saved village couldn't be read. Its text has been kept aside.",
+      kind: :warning,
+    )
+  }
+
+  @has_reported = @is_unreadable
+}
+
+// The task wouldn't see a save that's found and then written over in one handler.
+pub fn look_again() {
+  @saved.read_again()
+  report_if_unreadable()
+}
+
+// A tab that slept on a bare cloth would otherwise wake with Fresh cloth disabled.
+task catch_up {
+  loop {
+    await Window.wait_for(["visibilitychange"])
+    look_again()
+  }
+}
+
+fn checked_plan(text: Str) -> Text? { plans.follow(text).map(it => plans.write(it)) }
+
+fn plain_plan(plan: Text) -> Text { plan }
+
+// After a crash the page opens on an older village, and Stet puts the newest back a moment later.
+// Nothing says when there's none to put back, but a read of any file waits its turn behind that.
+pub fn wait_for_recovery() { _ = await Storage.get_file("none") }
+
+pub fn save(next: Sampler) {
+  @saved.set(plans.write(next))
+  warnings.report_save("your village", @saved.has_failed)
+}
+
+// The example and a bare cloth are nobody's work.
+pub fn is_own_work(work: Sampler) -> Bool { work != example and not work.placements.is_empty() }
