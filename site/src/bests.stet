@@ -3,9 +3,9 @@
 // A best is saved under a key that has its length, and only then are the ones that it beat removed.
 // So if two tabs save at the same moment, the longer can't land on the shorter, as it could in one
 // slot. Nothing is taken from the key but the commission.
-import storage
 import widgets/toasts
 import ./measure
+import ./other_tabs
 import ./rules/commissions { Commission, Solution, best_of }
 import ./rules/plans
 import ./rules/sampler { Sampler }
@@ -22,15 +22,9 @@ var entries: List<Entry> = []
 // The bests that the browser had no room for, which last until the page is left.
 var unsaved: List<Solution> = []
 
-live other_tabs = storage.watch(key_prefix, on.outside_change: look_again())
+live following = other_tabs.follow(key_prefix, on.look: look_again())
 
-// A tab doesn't hear the others while it's asleep.
-task catch_up {
-  loop {
-    look_again()
-    await Window.wait_for(["visibilitychange"])
-  }
-}
+task first_look { look_again() }
 
 pub fn best(commission: Commission) -> Solution? {
   known = @entries.filter_map(entry => entry.solution) + @unsaved

@@ -2,8 +2,8 @@
 //
 // Each is saved under a key of its own, so that work on one commission can't erase another's. A
 // slot's key is fixed, so that would take six of them, and a choice among the six at every use.
-import storage
 import ./bests
+import ./other_tabs
 import ./rules/commissions { Commission }
 import ./rules/plans
 import ./rules/sampler { Sampler }
@@ -21,15 +21,9 @@ data Work {
 
 var works: List<Work> = Commission.all.map(it => Work { village: it.start() })
 
-live other_tabs = storage.watch(key_prefix, on.outside_change: look_again())
+live following = other_tabs.follow(key_prefix, on.look: look_again())
 
-// A tab doesn't hear the others while it's asleep.
-task catch_up {
-  loop {
-    look_again()
-    await Window.wait_for(["visibilitychange"])
-  }
-}
+task first_look { look_again() }
 
 pub fn village_of(commission: Commission) -> Sampler { @works[Int(commission)].village }
 

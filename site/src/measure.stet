@@ -1,5 +1,6 @@
 // The unit that lengths of thread are shown in, which all tabs share.
 import storage
+import ./other_tabs
 import ./rules/units { Unit }
 import ./warnings
 
@@ -7,13 +8,7 @@ live saved = storage.slot("unit", Unit.centimeters, area: :unsent, shows_notice:
 
 pub live unit = @saved.value
 
-// A tab doesn't hear the others while it's asleep.
-task catch_up {
-  loop {
-    await Window.wait_for(["visibilitychange"])
-    @saved.read_again()
-  }
-}
+live catching_up = other_tabs.catch_up(on.look: @saved.read_again())
 
 pub fn choose(chosen: Unit) {
   @saved.set(chosen)

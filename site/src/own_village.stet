@@ -1,5 +1,6 @@
 // The player's own village, which all tabs share. Only cloth.stet changes it.
 import storage
+import ./other_tabs
 import ./rules/plans
 import ./rules/sampler { Sampler }
 import ./undo_steps
@@ -58,12 +59,7 @@ pub fn look_again() {
 }
 
 // A tab that slept on a bare cloth would otherwise wake with Fresh cloth disabled.
-task catch_up {
-  loop {
-    await Window.wait_for(["visibilitychange"])
-    look_again()
-  }
-}
+live catching_up = other_tabs.catch_up(on.look: look_again())
 
 fn checked_plan(text: Str) -> Text? { plans.follow(text).map(it => plans.write(it)) }
 

@@ -38,6 +38,8 @@ task note_newcomers {
   record(kinds)
 }
 
+// The book doesn't catch up when a tab wakes. Nothing is lost by that, since `change` adds to the
+// newest book that's saved. Until then, the tab may show too few kinds.
 fn record(kinds: List<Species>) {
   @book.change(it => it.seen.extend(kinds))
   warnings.report_save("your moth book", @book.has_failed)

@@ -8,7 +8,8 @@ import ./miniature { Miniature }
 import ./standing { Standing }
 
 pub view CommissionList(on.close) {
-  task catch_up { bests.look_again() }
+  // This takes in any best that the tab hasn't heard of. From then on, bests.stet keeps up.
+  task first_look { bests.look_again() }
 
   fn choose(commission: Commission) {
     commissioning.take_up(commission)

@@ -1,25 +1,17 @@
 // The list of villages that have been taken out of the hoop.
-import storage
 import widgets/dialog
 import ../art/paths
 import ../cloth
 import ../earlier { Entry }
 import ../needle
+import ../other_tabs
 import ../rules/sampler { Sampler }
 import ./miniature { Miniature }
 import ./strands { Strands }
 
 pub view EarlierVillages(on.close) {
   var shelf = earlier.load()
-  live other_tabs = storage.watch(earlier.key_prefix, on.outside_change: @shelf = earlier.load())
-
-  // A tab doesn't hear the others while it's asleep.
-  task catch_up {
-    loop {
-      await Window.wait_for(["visibilitychange"])
-      @shelf = earlier.load()
-    }
-  }
+  live following = other_tabs.follow(earlier.key_prefix, on.look: @shelf = earlier.load())
 
   fn put_back(village: Sampler) {
     if not cloth.replace(village) { return }
