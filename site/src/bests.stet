@@ -31,20 +31,18 @@ pub fn best(commission: Commission) -> Solution? {
   best_of(known.filter(it => it.commission == commission))
 }
 
-pub fn is_unreadable(commission: Commission) -> Bool {
-  @entries.any(entry => entry.commission == commission and entry.solution is none)
+pub fn is_unreadable(commission: Commission) -> Bool { not unreadable(commission).is_empty() }
+
+fn unreadable(commission: Commission) -> List<Entry> {
+  @entries.filter(entry => entry.commission == commission and entry.solution is none)
 }
 
 pub fn look_again() {
-  found = Commission.all.flat_map(commission => load(commission))
-  for entry in found {
-    if entry.solution is not none or @entries.has(entry) { continue }
-    message =
-      "Your best for {entry.commission.label} couldn't be read. Its text has been kept aside."
-    warnings.show(message, kind: :warning)
+  @entries = Commission.all.flat_map(commission => load(commission))
+  for commission in Commission.all {
+    damage = unreadable(commission).map(entry => "{entry.saved_as}: {entry.text}")
+    warnings.report_damage("Your best for {commission.label}", damage)
   }
-
-  @entries = found
 }
 
 // Makes this order the best, and tells the player, if it meets the wish with less thread.

@@ -40,12 +40,14 @@ pub fn look_again() {
       is_unreadable: found is none,
     }
 
-    if found is none {
-      message =
-        "Your latest order for {commission.label} couldn't be read. Its text has been kept aside."
-      warnings.show(message, kind: :warning)
-    }
+    report_damage(commission)
   }
+}
+
+fn report_damage(commission: Commission) {
+  work = @works[Int(commission)]
+  damage: List<Text> = if work.is_unreadable and work.text is some(text) { [text] } else { [] }
+  warnings.report_damage("Your latest order for {commission.label}", damage)
 }
 
 pub fn save(commission: Commission, village: Sampler) {
@@ -54,6 +56,7 @@ pub fn save(commission: Commission, village: Sampler) {
   // An order counts however it was reached.
   bests.offer(commission, village)
   write(commission, village)
+  report_damage(commission)
 }
 
 fn write(commission: Commission, village: Sampler) {

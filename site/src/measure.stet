@@ -4,6 +4,7 @@ import ./other_tabs
 import ./rules/units { Unit }
 import ./warnings
 
+// A choice that can't be read is quietly taken as Centimeters, since no work is lost with it.
 live saved = storage.slot("unit", Unit.centimeters, area: :unsent, shows_notice: false)
 
 pub live unit = @saved.value

@@ -3,6 +3,7 @@ import storage
 import ./other_tabs
 import ./rules/plans
 import ./rules/sampler { Sampler }
+import ./saves
 import ./undo_steps
 import ./warnings
 
@@ -14,7 +15,6 @@ const example_plan = """
   """
 const example = plans.follow(example_plan) else panic("the example keeps the rules")
 
-// Earlier versions saved the village here, where a crash can take the last minute of it.
 live saved_before =
   storage.slot("village", plans.write(example), from_text: checked_plan, to_text: plain_plan)
 
@@ -28,35 +28,11 @@ live saved = storage.slot(
   on.outside_change: undo_steps.forget(none),
 )
 
+live fallback = saves.fallback("The saved village", @saved, @saved_before)
+
 pub live village = plans.follow(@saved.value) else panic("a plan is checked when it's loaded")
 
-// The older save only matters until there's a newer one.
-live is_unreadable = @saved.is_unreadable or @saved.found is none and @saved_before.is_unreadable
-
-var has_reported = false
-
-task watch_the_save {
-  restart on @is_unreadable
-
-  report_if_unreadable()
-}
-
-fn report_if_unreadable() {
-  if @is_unreadable and not @has_reported {
-    warnings.show(
-      "The saved village couldn't be read. Its text has been kept aside.",
-      kind: :warning,
-    )
-  }
-
-  @has_reported = @is_unreadable
-}
-
-// The task wouldn't see a save that's found and then written over in one handler.
-pub fn look_again() {
-  @saved.read_again()
-  report_if_unreadable()
-}
+pub fn look_again() { @fallback.look_again() }
 
 // A tab that slept on a bare cloth would otherwise wake with Fresh cloth disabled.
 live catching_up = other_tabs.catch_up(on.look: look_again())

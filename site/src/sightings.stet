@@ -4,6 +4,7 @@ import storage
 import widgets/toasts
 import ./hoop
 import ./rules/species { Species }
+import ./saves
 import ./settlement
 import ./warnings
 
@@ -12,21 +13,15 @@ const landing_time = 1.5s
 
 data Book is Json { seen: List<Species> = [] }
 
-// Earlier versions saved the book here, where a crash can take the last minute of it.
 live book_before = storage.slot("moth-book", Book {})
 live book = storage.slot("moth-book", @book_before.value, area: :unsent, shows_notice: false)
+live fallback = saves.fallback("Your moth book", @book, @book_before)
 
 pub live seen = Species.all.filter(kind => @book.value.seen.has(kind))
 
 live newcomers = Species.all.filter(kind => {
   not @seen.has(kind) and settlement.homes.any(home => home.species == kind)
 })
-
-task report_if_unreadable {
-  run while @book.is_unreadable or @book.found is none and @book_before.is_unreadable
-
-  warnings.show("Your moth book couldn't be read. Its text has been kept aside.", kind: :warning)
-}
 
 task note_newcomers {
   run while hoop.is_turned and not @newcomers.is_empty()

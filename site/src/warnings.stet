@@ -6,6 +6,9 @@ data Warning { key text: Text, kind: Kind }
 
 var showing: List<Warning> = []
 
+// For each subject of `report_damage`, what couldn't be read at the last look.
+var known_damage = Map<Text, List<Text>>()
+
 pub fn show(text: Str, kind: Kind = :error) {
   if not @showing.any(it => it.text == text) { @showing.push(Warning { text, kind }) }
 }
@@ -17,6 +20,17 @@ fn withdraw(text: Str) { @showing.retain(it => it.text != text) }
 pub fn report_save(subject: Str, has_failed: Bool) {
   text = "This browser has no room to save {subject}. What's unsaved only lasts until you leave."
   if has_failed { show(text) } else { withdraw(text) }
+}
+
+// Call this whenever what's saved has been read or replaced, with whatever tells one unreadable
+// save from another, or with an empty list if all is well. Damage that was there last time isn't
+// news.
+pub fn report_damage(subject: Str, damage: List<Text>) {
+  if damage.any(it => @known_damage.get(subject)?.has(it) != true) {
+    show("{subject} couldn't be read. Its text has been kept aside.", kind: :warning)
+  }
+
+  @known_damage[subject] = damage
 }
 
 pub view Warnings() {
