@@ -38,23 +38,3 @@
 @media (width < 30rem) {
   .remark { font-size: 0.98rem; }
 }
-
-/* Where the stage has to fit the screen, the hoop takes what room its message and buttons leave. */
-@media (width < 68rem) and (orientation: landscape) {
-  .stand {
-    container-type: size;
-    display: grid;
-    place-content: center;
-    aspect-ratio: 1;
-    min-height: 0;
-  }
-
-  .hoop { width: 100cqmin; }
-  .remark { flex: none; }
-}
-
-/* On a phone, the message has room for three lines, so that a long one doesn't move the knots. */
-@media (width < 68rem) and (height < 32rem) and (aspect-ratio > 3 / 2) {
-  .stand { grid-area: stand; aspect-ratio: auto; }
-  .remark { grid-area: remark; margin-bottom: 0; font-size: 0.9rem; line-height: 1rem; }
-}

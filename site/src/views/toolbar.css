@@ -25,10 +25,3 @@ i { width: 0.8rem; height: 0.8rem; border-radius: 50%; background: var(--middlin
   .toolbar { scroll-margin-bottom: 6rem; }
   .toolbar button:not(.icon) :global(svg) { display: none; }
 }
-
-/* On a phone that's held sideways, they're beside the hoop, with room below for Rethread's menu. */
-@media (width < 68rem) and (height < 32rem) and (aspect-ratio > 3 / 2) {
-  .toolbar { grid-area: toolbar; align-content: start; padding-top: 0.75rem; }
-  .toolbar button:not(.icon) { width: 100%; padding-inline: 0.25rem; }
-  .toolbar button:not(.icon) :global(svg) { display: none; }
-}
