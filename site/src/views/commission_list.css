@@ -1,8 +1,3 @@
-header { display: flex; justify-content: space-between; align-items: center; }
-h2 { margin: 0; font-size: 1.45rem; font-style: italic; font-weight: 500; outline: none; }
-p { margin: 0.5rem 0; color: var(--muted-foreground); }
-ol { margin: 0; padding: 0; list-style: none; }
-
 li {
   position: relative;
   display: grid;
@@ -15,7 +10,8 @@ li {
 }
 
 li:hover { background: var(--muted); }
-h3, .parts { margin: 0; }
+h3 { margin: 0; }
+.parts { margin: 0; color: var(--muted-foreground); }
 .parts span { display: inline-block; }
 h3 button { font: 600 1.1rem var(--font-heading); color: var(--highlight); }
 

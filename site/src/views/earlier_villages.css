@@ -1,7 +1,4 @@
-header { display: flex; justify-content: space-between; align-items: center; }
-h2 { margin: 0; font-size: 1.45rem; font-style: italic; font-weight: 500; outline: none; }
-p { margin: 0.5rem 0; color: var(--muted-foreground); }
-ol { margin: 0; padding: 0; list-style: none; outline: none; }
+ol { outline: none; }
 
 li {
   display: grid;

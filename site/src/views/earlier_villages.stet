@@ -6,6 +6,7 @@ import ../earlier { Entry }
 import ../needle
 import ../other_tabs
 import ../rules/sampler { Sampler }
+import ./list_dialog { ListDialog }
 import ./miniature { Miniature }
 import ./strands { Strands }
 
@@ -35,29 +36,23 @@ pub view EarlierVillages(on.close) {
     @shelf = earlier.load()
   }
 
-  <dialog.Dialog aria-label="Earlier villages" on.close={on.close()}>
-    <div class="earlier">
-      <header>
-        <h2 tabindex="-1" autofocus>"Earlier villages"</h2>
-        <button class="ghost small" on.click={on.close()}>"Back to the hoop"</button>
-      </header>
-      <p>
-        if @shelf.entries.is_empty() { "There are none yet. " }
-        "When Fresh cloth, a link or Put back replaces your village, it's kept here."
-      </p>
-      if cloth.commission is not none and not @shelf.entries.is_empty() {
-        <p>"To put one back or discard it, leave the commission first."</p>
+  <ListDialog heading="Earlier villages" class="earlier" on.close={on.close()}>
+    <p>
+      if @shelf.entries.is_empty() { "There are none yet. " }
+      "When Fresh cloth, a link or Put back replaces your village, it's kept here."
+    </p>
+    if cloth.commission is not none and not @shelf.entries.is_empty() {
+      <p>"To put one back or discard it, leave the commission first."</p>
+    }
+    if @shelf.unreadable > 0 {
+      <p>"{@shelf.unreadable.with_noun("earlier village")} couldn't be read."</p>
+    }
+    <ol tabindex="-1">
+      for entry in @shelf.entries row_height 150 {
+        <Row entry={entry} on.put_back={put_back(entry.village)} on.discard={discard(entry)}/>
       }
-      if @shelf.unreadable > 0 {
-        <p>"{@shelf.unreadable.with_noun("earlier village")} couldn't be read."</p>
-      }
-      <ol tabindex="-1">
-        for entry in @shelf.entries row_height 150 {
-          <Row entry={entry} on.put_back={put_back(entry.village)} on.discard={discard(entry)}/>
-        }
-      </ol>
-    </div>
-  </dialog.Dialog>
+    </ol>
+  </ListDialog>
 }
 
 view Row(entry: Entry, on.put_back, on.discard) {
