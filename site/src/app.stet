@@ -45,6 +45,9 @@ claim never uses own_village.save except [
   cloth.step_forward,
 ]
 
+// A commission's new order has to pass `cloth.change`, which checks that it's the same village.
+claim never uses commission_orders.save except [cloth.change, cloth.step_back, cloth.step_forward]
+
 // A bare cloth and the example are never kept.
 claim before earlier.keep(village) { own_village.is_own_work(village) }
 

@@ -75,6 +75,8 @@ pub fn step_forward() {
 }
 
 fn change(whose: Commission?, next: Sampler) {
+  require whose is not some(open) or open.is_own_village(next)
+
   work = village_of(whose)
   if next == work { return }
   undo_steps.record(whose, work)

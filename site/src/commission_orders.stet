@@ -51,8 +51,6 @@ fn report_damage(commission: Commission) {
 }
 
 pub fn save(commission: Commission, village: Sampler) {
-  require commission.is_own_village(village)
-
   // An order counts however it was reached.
   bests.offer(commission, village)
   write(commission, village)
