@@ -1,5 +1,5 @@
 import test_tabs { css, open_tab, role }
-import ./page_helpers { open_phone, plan_in, remark }
+import ./page_helpers { open_phone, plan_in, remark, skein }
 
 with test_tabs
 
@@ -8,6 +8,16 @@ test "a first visit shows a village that's already begun" {
   expect tab.is_visible(role(:img, "A village of 24 motifs"))
   expect tab.count(css("[data-motif=cottage]")) == 3
   expect tab.attribute(css("[data-motif=chapel]"), "transform") == "translate(-55,-275)"
+}
+
+test "README.md's first example runs as shown" {
+  tab = open_tab("/")
+  for step in ["Fresh cloth", "C3, bare", "E5, bare", "C5, bare", "E3, bare", "Turn it over"] {
+    tab.click(step)
+  }
+
+  expect tab.texts(css(".residents li")) == ["Cinnabar 3 sides 4.0 cm²"]
+  expect skein(tab, "red") == "39.4 cm used, 80.6 cm left"
 }
 
 test "the help gives the rules, and holds the keys while it's open" {
